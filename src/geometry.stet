@@ -1,0 +1,99 @@
+// Points and rectangles on a grid of whole units. A point stands for one cell of the grid, such as
+// a pixel, so every question about what's inside what has an exact answer.
+
+// With this range, the square of any distance fits in an Int.
+pub type Coordinate = Int where -1_000_000_000 <= it <= 1_000_000_000
+pub type Length = Int where 0 <= it <= 1_000_000_000
+
+pub data Point { x: Coordinate, y: Coordinate }
+
+// The left and top edges are inside, and the right and bottom ones aren't. A rectangle whose edges
+// meet or cross is empty.
+pub data Rect { left: Coordinate, top: Coordinate, right: Coordinate, bottom: Coordinate }
+
+pub fn Point.new(x: Coordinate, y: Coordinate) -> Point { Point { x, y } }
+
+pub fn Point.squared_distance(self, other: Point) -> Int {
+  (@x - other.x) * (@x - other.x) + (@y - other.y) * (@y - other.y)
+}
+
+pub fn Rect.new(left: Coordinate, top: Coordinate, width: Length, height: Length) -> Rect {
+  require left + width <= 1_000_000_000, top + height <= 1_000_000_000
+
+  Rect { left, top, right: left + width, bottom: top + height }
+}
+
+pub fn Rect.width(self) -> Int { max(@right - @left, 0) }
+
+pub fn Rect.height(self) -> Int { max(@bottom - @top, 0) }
+
+pub fn Rect.is_empty(self) -> Bool { @right <= @left or @bottom <= @top }
+
+pub fn Rect.has(self, point: Point) -> Bool {
+  claim result == is_inside(point, self)
+
+  @left <= point.x < @right and @top <= point.y < @bottom
+}
+
+pub fn Rect.intersection(self, other: Rect) -> Rect {
+  Rect {
+    left: max(@left, other.left),
+    top: max(@top, other.top),
+    right: min(@right, other.right),
+    bottom: min(@bottom, other.bottom),
+  }
+}
+
+pub fn Rect.overlaps(self, other: Rect) -> Bool { not @intersection(other).is_empty() }
+
+// Returns the rectangle's own point that's closest to the given one.
+pub fn Rect.nearest(self, point: Point) -> Point {
+  require not @is_empty()
+  claim is_inside(result, self)
+  claim if is_inside(point, self) { result == point }
+
+  Point { x: point.x.clamp(@left, @right - 1), y: point.y.clamp(@top, @bottom - 1) }
+}
+
+// Returns what's left of the parts once the hole is cut out of them. If the parts don't overlap
+// each other, then neither do the results.
+pub fn subtract(parts: [Rect], hole: Rect) -> List<Rect> {
+  claim every point: Point {
+    is_in_any(point, result) == (is_in_any(point, parts) and not is_inside(point, hole))
+  }
+
+  var rest = List<Rect>()
+  for at, part in parts {
+    invariant every point: Point {
+      is_in_any(point, rest) == (is_in_any(point, parts[..at]) and not is_inside(point, hole))
+    }
+
+    cut = part.intersection(hole)
+    if cut.is_empty() {
+      add_part(edit rest, part)
+    } else {
+      add_part(edit rest, Rect { ..part, bottom: cut.top })
+      add_part(edit rest, Rect { ..cut, left: part.left, right: cut.left })
+      add_part(edit rest, Rect { ..cut, left: cut.right, right: part.right })
+      add_part(edit rest, Rect { ..part, top: cut.bottom })
+    }
+  }
+
+  rest
+}
+
+fn add_part(edit parts: List<Rect>, part: Rect) {
+  claim every point: Point {
+    is_in_any(point, parts) == (is_in_any(point, old parts) or is_inside(point, part))
+  }
+
+  if not part.is_empty() { parts.push(part) }
+}
+
+pub spec fn is_inside(point: Point, rect: Rect) -> Bool {
+  rect.left <= point.x and point.x < rect.right and rect.top <= point.y and point.y < rect.bottom
+}
+
+pub spec fn is_in_any(point: Point, rects: [Rect]) -> Bool {
+  any rect in rects { is_inside(point, rect) }
+}
