@@ -1,0 +1,183 @@
+// Works out which parts of each target are exposed.
+
+import ./geometry { Point, Rect, is_in_any, is_inside, subtract }
+import ./target { Target, is_drawn_at, is_exposed, is_over }
+
+// One box of the target whose index is `owner`, cut down to its clip and the screen.
+data Frame { owner: Size, rect: Rect }
+
+// What's exposed of one box of the target whose index is `owner`. The parts don't overlap.
+pub data Patch { owner: Size, parts: List<Rect> }
+
+pub type Layout {
+  pub readonly bounds: Rect,
+  pub readonly targets: List<Target>,
+  pub readonly patches: List<Patch>,
+}
+  claim every patch in @patches { patch.owner < @targets.size }
+
+  // The patches hold all that's exposed, and nothing else.
+  claim every patch in @patches {
+    every point: Point {
+      if is_in_any(point, patch.parts) { is_exposed(point, @bounds, @targets, patch.owner) }
+    }
+  }
+
+  claim every index in 0..@targets.size {
+    every point: Point {
+      if is_exposed(point, @bounds, @targets, index) { is_in_patch(point, @patches, index) }
+    }
+  }
+
+pub fn Layout.new(bounds: Rect, take targets: List<Target>) -> Layout {
+  claim result.bounds == bounds and result.targets == old targets
+
+  frames = frames_of(bounds, targets)
+  var patches = List<Patch>()
+  for at, frame in frames {
+    invariant patches.size == at and every i in 0..at {
+      patches[i].owner == frames[i].owner and every point: Point {
+        is_in_any(point, patches[i].parts)
+          == (is_inside(point, frames[i].rect)
+            and is_exposed(point, bounds, targets, frames[i].owner))
+      }
+    }
+
+    parts = uncovered(frame, frames, targets)
+    prove every point: Point {
+      if is_inside(point, frame.rect) { is_in_frame(point, frames, frame.owner) }
+    }
+
+    prove every point: Point {
+      if is_inside(point, frame.rect) {
+        is_hidden(point, frame.owner, frames, targets)
+          == not is_exposed(point, bounds, targets, frame.owner)
+      }
+    }
+
+    patches.push(Patch { owner: frame.owner, parts })
+  }
+
+  Layout { bounds, targets, patches }
+}
+
+// Returns the index of the target that's exposed at this point, even if it's inert.
+pub fn Layout.target_at(self, point: Point) -> Size? {
+  claim if result is some(index) { @exposes(index, point) }
+  claim every index in 0..@targets.size {
+    if @exposes(index, point) { result == some(index) }
+  }
+
+  @patches.first_where(patch => patch.parts.any(part => part.has(point)))?.owner
+}
+
+pub fn Layout.exposed_parts(self, index: Int) -> List<Rect> {
+  claim every point: Point { is_in_any(point, result) == @exposes(index, point) }
+
+  var parts = List<Rect>()
+  for at, patch in @patches {
+    invariant every point: Point {
+      is_in_any(point, parts) == is_in_patch(point, @patches[..at], index)
+    }
+
+    if patch.owner == index { parts.extend(patch.parts) }
+  }
+
+  parts
+}
+
+// Returns the part of the screen in which a target is allowed to show.
+pub fn window_of(target: Target, bounds: Rect) -> Rect {
+  bounds.intersection(target.clip else bounds)
+}
+
+// Boxes that don't show are left out, so that a long page costs little more than one screen of it.
+fn frames_of(bounds: Rect, targets: [Target]) -> List<Frame> {
+  claim every frame in result { frame.owner < targets.size }
+  claim every index in 0..targets.size {
+    every point: Point {
+      is_in_frame(point, result, index)
+        == (is_inside(point, bounds) and is_drawn_at(point, targets[index]))
+    }
+  }
+
+  var frames = List<Frame>()
+  for owner, target in targets {
+    invariant every index in 0..targets.size {
+      every point: Point {
+        is_in_frame(point, frames, index)
+          == (index < owner and is_inside(point, bounds) and is_drawn_at(point, targets[index]))
+      }
+    }
+
+    add_frames(edit frames, owner, target.boxes, window_of(target, bounds))
+  }
+
+  frames
+}
+
+fn add_frames(edit frames: List<Frame>, owner: Size, boxes: [Rect], window: Rect) {
+  claim every index: Int, point: Point {
+    is_in_frame(point, frames, index)
+      == (is_in_frame(point, old frames, index)
+        or (index == owner and is_inside(point, window) and is_in_any(point, boxes)))
+  }
+
+  for at, box in boxes {
+    invariant every index: Int, point: Point {
+      is_in_frame(point, frames, index)
+        == (is_in_frame(point, old frames, index)
+          or (index == owner and is_inside(point, window) and is_in_any(point, boxes[..at])))
+    }
+
+    if box.overlaps(window) { frames.push(Frame { owner, rect: box.intersection(window) }) }
+  }
+}
+
+fn uncovered(frame: Frame, frames: [Frame], targets: [Target]) -> List<Rect> {
+  proved require frame.owner < targets.size, every other in frames { other.owner < targets.size }
+  claim every point: Point {
+    is_in_any(point, result)
+      == (is_inside(point, frame.rect) and not is_hidden(point, frame.owner, frames, targets))
+  }
+
+  var parts: List<Rect> = [frame.rect]
+  for at, other in frames {
+    invariant every point: Point {
+      is_in_any(point, parts)
+        == (is_inside(point, frame.rect)
+          and not is_hidden(point, frame.owner, frames[..at], targets))
+    }
+
+    if other.rect.overlaps(frame.rect) and rank(other, targets) > rank(frame, targets) {
+      parts = subtract(parts, other.rect)
+    }
+  }
+
+  parts
+}
+
+// Of two frames, the one with the greater rank is in front.
+fn rank(frame: Frame, targets: [Target]) -> (Int, Int) {
+  proved require frame.owner < targets.size
+
+  (targets[frame.owner].layer, frame.owner)
+}
+
+pub spec fn Layout.exposes(self, index: Int, point: Point) -> Bool {
+  is_exposed(point, @bounds, @targets, index)
+}
+
+pub spec fn is_in_patch(point: Point, patches: [Patch], index: Int) -> Bool {
+  any patch in patches { patch.owner == index and is_in_any(point, patch.parts) }
+}
+
+spec fn is_in_frame(point: Point, frames: [Frame], index: Int) -> Bool {
+  any frame in frames { frame.owner == index and is_inside(point, frame.rect) }
+}
+
+spec fn is_hidden(point: Point, index: Int, frames: [Frame], targets: [Target]) -> Bool {
+  any frame in frames {
+    is_over(targets, frame.owner, index) and is_inside(point, frame.rect)
+  }
+}
