@@ -6,8 +6,11 @@ pub module
 must not panic
 
 import ./src/geometry
+import ./src/touch
 
 pub type Coordinate = geometry.Coordinate
 pub type Length = geometry.Length
 pub type Point = geometry.Point
 pub type Rect = geometry.Rect
+pub type Touch = touch.Touch
+pub type Offset = touch.Offset
