@@ -55,6 +55,46 @@ pub fn Rect.nearest(self, point: Point) -> Point {
   Point { x: point.x.clamp(@left, @right - 1), y: point.y.clamp(@top, @bottom - 1) }
 }
 
+// Returns the closest point that's in any of the parts.
+pub fn nearest_in(parts: [Rect], to: Point) -> Point? {
+  claim if result is some(point) { is_in_any(point, parts) }
+  claim every point: Point {
+    if is_in_any(point, parts) { result is not none }
+  }
+
+  var best: Point? = none
+  for part in parts {
+    if part.is_empty() { continue }
+    point = part.nearest(to)
+    if best is some(other) and other.squared_distance(to) <= point.squared_distance(to) { continue }
+    best = point
+  }
+
+  best
+}
+
+// Returns the smallest rectangle that holds all the parts, which is empty if they all are.
+pub fn bounding_box(parts: [Rect]) -> Rect {
+  claim every point: Point {
+    if is_in_any(point, parts) { is_inside(point, result) }
+  }
+
+  var box = Rect { left: 0, top: 0, right: 0, bottom: 0 }
+  for part in parts { box = joined(box, part) }
+  box
+}
+
+fn joined(a: Rect, b: Rect) -> Rect {
+  if a.is_empty() { return b }
+  if b.is_empty() { return a }
+  Rect {
+    left: min(a.left, b.left),
+    top: min(a.top, b.top),
+    right: max(a.right, b.right),
+    bottom: max(a.bottom, b.bottom),
+  }
+}
+
 // Returns what's left of the parts once the hole is cut out of them. If the parts don't overlap
 // each other, then neither do the results.
 pub fn subtract(parts: [Rect], hole: Rect) -> List<Rect> {

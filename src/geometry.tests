@@ -41,3 +41,10 @@ test "each point that no hole took is in just one part" (whole: SmallRect, holes
     expect parts.count(part => part.has(point)) == Int(is_left)
   }
 }
+
+test "the nearest point and the bounding box take in every part, apart from empty ones" {
+  parts = [Rect(50, 50, 0, 0), Rect(0, 0, 2, 2), Rect(10, 4, 2, 2), Rect(7, 7, 0, 9)]
+  expect nearest_in(parts, Point(8, 8)) == Point(10, 5)
+  expect bounding_box(parts) == Rect(0, 0, 12, 6)
+  expect nearest_in([], Point(8, 8)) is none and bounding_box([]).is_empty()
+}

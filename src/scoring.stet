@@ -1,0 +1,67 @@
+// Finds the targets that a touch may have meant, and gives each a score. No safety rule depends on
+// a score, so the numbers here can be tuned freely.
+
+import ./geometry { Point, Rect, bounding_box, nearest_in }
+import ./layout { Layout }
+import ./touch { Touch, half_width, is_in_contact, most_pressure_on, overlaps_any, pressure_on }
+
+// A finger that has less than this coverage of a target only grazes it.
+const solid_coverage = 0.25
+
+pub data Candidate {
+  target: Size,
+  point: Point,    // This is the exposed point that's closest to the aim.
+  thickness: Int,  // This is the shorter side of what's exposed.
+  score: F64,
+  is_pressed: Bool,  // The finger really touches it, and its aim does more than graze it.
+}
+
+// Returns a candidate for each box that's in reach, so a target may have several. `aim` is the
+// touch with the person's offset taken away.
+pub fn candidates(layout: Layout, touch: Touch, aim: Touch) -> List<Candidate> {
+  claim every candidate in result { is_sound(candidate, layout, touch) }
+
+  var found = List<Candidate>()
+  for patch in layout.patches {
+    if layout.targets[patch.owner].kind is :inert { continue }
+    is_touched = overlaps_any(touch, patch.parts)
+    if not (is_touched or overlaps_any(aim, patch.parts)) { continue }
+    point = nearest_in(patch.parts, aim.center) else never
+    extent = bounding_box(patch.parts)
+    covered = coverage(patch.parts, extent, aim)
+    found.push(Candidate {
+      target: patch.owner,
+      point,
+      thickness: min(extent.width(), extent.height()),
+      score: covered * closeness(point, aim),
+      is_pressed: is_touched and covered >= solid_coverage,
+    })
+  }
+
+  found
+}
+
+// The pressure on the parts, as a share of the most that something of their size could get. Plain
+// pressure would let a large target beat a small one even with the finger squarely on the small
+// one.
+fn coverage(parts: [Rect], extent: Rect, aim: Touch) -> F64 {
+  var pressure = 0.0
+  for part in parts { pressure += pressure_on(aim, part) }
+  pressure / most_pressure_on(aim, extent)
+}
+
+// This is 1 at the middle of the finger, and a half at its edge.
+fn closeness(point: Point, aim: Touch) -> F64 {
+  half_width(aim) / (half_width(aim) + F64(point.squared_distance(aim.center)).sqrt())
+}
+
+pub spec fn is_sound(candidate: Candidate, layout: Layout, touch: Touch) -> Bool {
+  layout.exposes(candidate.target, candidate.point)
+    and layout.targets[candidate.target].kind is not :inert
+    and if candidate.is_pressed { is_touching(touch, layout, candidate.target) }
+}
+
+// Whether some exposed point of the target is under the finger.
+pub spec fn is_touching(touch: Touch, layout: Layout, index: Int) -> Bool {
+  any point: Point { layout.exposes(index, point) and is_in_contact(point, touch) }
+}

@@ -1,0 +1,36 @@
+import ./target { Target }
+
+const phone = Rect(0, 0, 400, 800)
+
+fn scored(targets: [Target], touch: Touch) -> List<Candidate> {
+  candidates(Layout(phone, targets), touch, touch)
+}
+
+test "a finger that's squarely on a target gives it full marks, whatever its size" {
+  half = each(0, 4, 50)
+  box = Rect(100 - half, 100 - half, 2 * half + 1, 2 * half + 1)
+  [candidate] = scored([Target { boxes: [box] }], Touch(100, 100, 20)) else panic("one candidate")
+  expect (candidate.score - 1.0).abs() < 1e-9
+  expect candidate.is_pressed and candidate.point == Point(100, 100)
+  expect candidate.thickness == 2 * half + 1
+}
+
+test "a score falls as the finger moves away, until the target is out of reach" {
+  targets = [Target { boxes: [Rect(0, 0, 100, 100)] }]
+  scores = [70, 90, 100, 110, 119].map(x => scored(targets, Touch(x, 50, 20))[0].score)
+  for i in 1..scores.size { expect scores[i - 1] > scores[i] > 0.0 }
+  expect scored(targets, Touch(120, 50, 20)).is_empty()
+}
+
+test "a graze isn't a press, and nor is an aim with no contact" {
+  layout = Layout(phone, [Target { boxes: [Rect(0, 0, 100, 100)] }])
+  expect not candidates(layout, Touch(115, 50, 20), Touch(115, 50, 20))[0].is_pressed
+  expect not candidates(layout, Touch(106, 50, 5), Touch(94, 50, 5))[0].is_pressed
+  expect candidates(layout, Touch(104, 50, 5), Touch(94, 50, 5))[0].is_pressed
+}
+
+test "an inert target isn't a candidate, and nor is what it covers" {
+  box = Rect(0, 0, 100, 100)
+  targets = [Target { boxes: [box] }, Target { boxes: [box], kind: :inert }]
+  expect scored(targets, Touch(99, 50, 20)).is_empty()
+}
