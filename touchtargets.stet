@@ -5,6 +5,7 @@ pub module
 
 must not panic
 
+import ./src/choice
 import ./src/geometry
 import ./src/touch
 
@@ -14,3 +15,4 @@ pub type Point = geometry.Point
 pub type Rect = geometry.Rect
 pub type Touch = touch.Touch
 pub type Offset = touch.Offset
+pub type Hit = choice.Hit

@@ -1,0 +1,102 @@
+// Decides among the targets that a touch may have meant.
+
+import ./geometry { Point, Rect, is_in_any, is_inside, nearest_in, subtract }
+import ./layout { Layout }
+import ./scoring { Candidate, candidates, is_sound, is_touching }
+import ./touch { Offset, Touch, aimed, is_in_contact, overlaps_any }
+
+// A candidate can't be told apart from the best one if it has this share of its score.
+const rival_share = 0.7
+
+// `target` is a position in the caller's list, and `point` is the corrected point.
+pub data Hit { target: Size, point: Point }
+
+// When it's unsure, the contenders come best first.
+pub type Choice = sure(Hit) | unsure(List<Candidate>) | nothing
+
+pub fn choose(layout: Layout, touch: Touch, offset: Offset) -> Choice {
+  claim if result is :sure(hit) { is_safe(hit, layout, touch) }
+  claim if result is :unsure(contenders) {
+    every contender in contenders { is_sound(contender, layout, touch) }
+  }
+
+  claim every index in 0..layout.targets.size {
+    if is_wholly_on(touch, layout, index) { result is :sure(hit) and hit.target == index }
+  }
+
+  if not layout.bounds.has(touch.center) { return :nothing }
+  aim = aimed(touch, offset, layout.bounds)
+  if enclosing_target(layout, touch) is some(target) {
+    point = nearest_in(layout.exposed_parts(target), aim.center) else never
+    return :sure(Hit { target, point })
+  }
+
+  contenders = front_runners(candidates(layout, touch, aim))
+  best = contenders.first() else return :nothing
+  has_rival = contenders.any(other => other.target != best.target)
+  if has_rival or (layout.targets[best.target].kind is :destructive and not best.is_pressed) {
+    return :unsure(contenders)
+  }
+
+  :sure(Hit { target: best.target, point: best.point })
+}
+
+// Returns the target that has all of the contact, leaving aside any that's off the screen.
+fn enclosing_target(layout: Layout, touch: Touch) -> Size? {
+  claim if result is some(index) {
+    layout.exposes(index, touch.center) and layout.targets[index].kind is not :inert
+  }
+
+  claim every index in 0..layout.targets.size {
+    if is_wholly_on(touch, layout, index) { result == some(index) }
+  }
+
+  index = try layout.target_at(touch.center)
+  if layout.targets[index].kind is :inert { return none }
+  if spills_over(touch, layout.exposed_parts(index), layout.bounds) { none } else { index }
+}
+
+// Whether some of the contact is within the bounds, and yet in none of the parts.
+fn spills_over(touch: Touch, parts: [Rect], bounds: Rect) -> Bool {
+  claim result == any point: Point {
+    is_in_contact(point, touch) and is_inside(point, bounds) and not is_in_any(point, parts)
+  }
+
+  var rest: List<Rect> = [bounds]
+  for at, part in parts {
+    invariant every point: Point {
+      if is_in_contact(point, touch) {
+        is_in_any(point, rest) == (is_inside(point, bounds) and not is_in_any(point, parts[..at]))
+      }
+    }
+
+    if touch.overlaps(part) { rest = subtract(rest, part) }
+  }
+
+  overlaps_any(touch, rest)
+}
+
+// Returns the best candidate and those that come close to it, best first.
+fn front_runners(all: [Candidate]) -> List<Candidate> {
+  ranked = all.sorted_by(candidate => -candidate.score)
+  best = ranked.first() else return []
+  ranked.filter(candidate => candidate.score >= rival_share * best.score)
+}
+
+// What has to be true of any target that's returned.
+pub spec fn is_safe(hit: Hit, layout: Layout, touch: Touch) -> Bool {
+  layout.exposes(hit.target, hit.point) and match layout.targets[hit.target].kind {
+    :ordinary => true
+    :destructive => is_touching(touch, layout, hit.target)
+    :inert => false
+  }
+}
+
+// Whether all of the contact is on exposed parts of one target, which isn't inert.
+pub spec fn is_wholly_on(touch: Touch, layout: Layout, index: Int) -> Bool {
+  0 <= index < layout.targets.size
+    and layout.targets[index].kind is not :inert
+    and every point: Point {
+      if is_in_contact(point, touch) { layout.exposes(index, point) }
+    }
+}

@@ -1,0 +1,94 @@
+import ./scenes { Place, Sketch, painted, points_of, small_screen, targets_of }
+import ./target { Kind, Target }
+
+const phone = Rect(0, 0, 400, 800)
+
+fn box(left: Int, top: Int, width: Int, height: Int, kind: Kind = :ordinary) -> Target {
+  Target { boxes: [Rect(left, top, width, height)], kind }
+}
+
+fn choice(targets: [Target], touch: Touch, offset: Offset = Offset {}) -> Choice {
+  choose(Layout(phone, targets), touch, offset)
+}
+
+fn sure(target: Size, x: Int, y: Int) -> Choice { :sure(Hit { target, point: Point(x, y) }) }
+
+fn Choice.contenders(self) -> List<Int> {
+  if self is :unsure(all) { all.map(contender => Int(contender.target)) } else { [] }
+}
+
+fn rows() -> List<Target> { List.filled_by(3, i => box(0, 100 + 18 * i, 200, 18)) }
+
+test "a finger that covers three links gets the one that it's centered on" {
+  expect choice(rows(), Touch(50, 127, 20)) == sure(1, 50, 127)
+}
+
+test "a finger on the line between two links can't tell them apart" {
+  expect choice(rows(), Touch(50, 118, 20)).contenders() == [1, 0]
+}
+
+test "the offset moves the choice and the point" {
+  expect choice(rows(), Touch(50, 118, 20), Offset { x: 2, y: 9 }) == sure(0, 48, 109)
+}
+
+test "a near miss is corrected to the closest exposed point, and a far one isn't" {
+  expect choice(rows(), Touch(210, 109, 12)) == sure(0, 199, 109)
+  expect choice(rows(), Touch(230, 109, 12)) == :nothing
+}
+
+test "a touch wholly inside a target chooses it, even if the offset points at its neighbor" {
+  targets = [box(0, 0, 50, 50), box(50, 0, 50, 50, each(:ordinary, :destructive))]
+  expect choice(targets, Touch(55, 25, 5), Offset { x: 30 }) == sure(1, 50, 25)
+  expect choice(targets, Touch(54, 25, 5), Offset { x: 30 }) == sure(0, 24, 25)
+}
+
+test "a small button on a large card can be chosen, and so can the card beside it" {
+  targets = [box(0, 0, 300, 300), box(95, 95, 11, 11)]
+  expect choice(targets, Touch(100, 100, 20)) == sure(1, 100, 100)
+  expect choice(targets, Touch(115, 100, 20)) == sure(0, 115, 100)
+}
+
+test "the two lines of a wrapped link aren't rivals" {
+  link = Target { boxes: [Rect(0, 100, 200, 18), Rect(0, 118, 90, 18)] }
+  expect choice([link], Touch(50, 118, 20)) == sure(0, 50, 118)
+}
+
+test "a destructive target needs more than a graze or an offset" {
+  targets = [box(100, 100, 50, 50, :destructive)]
+  expect choice(targets, Touch(101, 125, 10)) == sure(0, 101, 125)
+  expect choice(targets, Touch(92, 125, 10)).contenders() == [0]
+  expect choice(targets, Touch(85, 125, 10), Offset { x: -30 }).contenders() == [0]
+}
+
+test "a touch that's centered off the screen misses" {
+  expect choice([box(0, 0, 50, 50)], Touch(-1, 25, 20)) == :nothing
+}
+
+type Radius = Int where 0 <= it <= 6
+type Slip = Int where -8 <= it <= 8
+
+test "a choice keeps the rules on a painted screen" (
+  sketches: List<Sketch>,
+  y: Place,
+  radius: Radius,
+  across: Slip,
+  down: Slip,
+) {
+  targets = targets_of(sketches)
+  layout = Layout(small_screen, targets)
+  canvas = painted(small_screen, targets)
+  for x in -2..26 {
+    under = points_of(Rect(x - radius, y - radius, 2 * radius + 1, 2 * radius + 1))
+      .filter(p => (p.x - x).pow(2) + (p.y - y).pow(2) <= radius.pow(2))
+      .map(p => canvas.get(p) else -1)
+    result = choose(layout, Touch(x, y, radius), Offset { x: across, y: down })
+    if result is :sure(hit) {
+      expect canvas.get(hit.point) == hit.target and targets[hit.target].kind != :inert
+      expect targets[hit.target].kind != :destructive or under.has(hit.target)
+    }
+
+    if under[0] >= 0 and under.all(i => i == under[0]) and targets[under[0]].kind != :inert {
+      expect result is :sure(hit) and hit.target == under[0]
+    }
+  }
+}
