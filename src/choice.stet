@@ -1,6 +1,6 @@
 // Decides among the targets that a touch may have meant.
 
-import ./geometry { Point, Rect, is_in_any, is_inside, nearest_in, subtract }
+import ./geometry { Length, Point, Rect, is_in_any, is_inside, nearest_in, subtract }
 import ./layout { Layout }
 import ./scoring { Candidate, candidates, is_sound, is_touching }
 import ./touch { Offset, Touch, aimed, is_in_contact, overlaps_any }
@@ -14,7 +14,7 @@ pub data Hit { target: Size, point: Point }
 // When it's unsure, the contenders come best first.
 pub type Choice = sure(Hit) | unsure(List<Candidate>) | nothing
 
-pub fn choose(layout: Layout, touch: Touch, offset: Offset) -> Choice {
+pub fn choose(layout: Layout, touch: Touch, offset: Offset, min_size: Length) -> Choice {
   claim if result is :sure(hit) { is_safe(hit, layout, touch) }
   claim if result is :unsure(contenders) {
     every contender in contenders { is_sound(contender, layout, touch) }
@@ -31,7 +31,7 @@ pub fn choose(layout: Layout, touch: Touch, offset: Offset) -> Choice {
     return :sure(Hit { target, point })
   }
 
-  contenders = front_runners(candidates(layout, touch, aim))
+  contenders = front_runners(candidates(layout, touch, aim, min_size))
   best = contenders.first() else return :nothing
   has_rival = contenders.any(other => other.target != best.target)
   if has_rival or (layout.targets[best.target].kind is :destructive and not best.is_pressed) {

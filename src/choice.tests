@@ -1,4 +1,4 @@
-import ./scenes { Place, Sketch, painted, points_of, small_screen, targets_of }
+import ./scenes { Place, Sketch, Span, painted, points_of, small_screen, targets_of }
 import ./target { Kind, Target }
 
 const phone = Rect(0, 0, 400, 800)
@@ -8,7 +8,7 @@ fn box(left: Int, top: Int, width: Int, height: Int, kind: Kind = :ordinary) -> 
 }
 
 fn choice(targets: [Target], touch: Touch, offset: Offset = Offset {}) -> Choice {
-  choose(Layout(phone, targets), touch, offset)
+  choose(Layout(phone, targets), touch, offset, 44)
 }
 
 fn sure(target: Size, x: Int, y: Int) -> Choice { :sure(Hit { target, point: Point(x, y) }) }
@@ -60,6 +60,27 @@ test "a destructive target needs more than a graze or an offset" {
   expect choice(targets, Touch(85, 125, 10), Offset { x: -30 }).contenders() == [0]
 }
 
+test "a small target is chosen from its margin, with no contact" {
+  expect choice([box(100, 100, 10, 10)], Touch(85, 105, 3)) == sure(0, 100, 105)
+}
+
+test "a destructive target isn't chosen from its margin" {
+  expect choice([box(100, 100, 10, 10, :destructive)], Touch(85, 105, 3)).contenders() == [0]
+}
+
+test "where margins overlap the nearer target wins, and halfway neither does" {
+  targets = [box(100, 100, 10, 10), box(125, 100, 10, 10)]
+  expect choice(targets, Touch(113, 105, 2)) == sure(0, 109, 105)
+  expect choice(targets, Touch(121, 105, 2)) == sure(1, 125, 105)
+  expect choice(targets, Touch(117, 105, 2)).contenders() == [0, 1]
+}
+
+test "a margin beats a graze of a large neighbor, but not a press" {
+  targets = [box(100, 100, 10, 10), box(125, 50, 100, 100)]
+  expect choice(targets, Touch(118, 105, 8)) == sure(0, 109, 105)
+  expect choice(targets, Touch(124, 105, 8)) == sure(1, 125, 105)
+}
+
 test "a touch that's centered off the screen misses" {
   expect choice([box(0, 0, 50, 50)], Touch(-1, 25, 20)) == :nothing
 }
@@ -73,6 +94,7 @@ test "a choice keeps the rules on a painted screen" (
   radius: Radius,
   across: Slip,
   down: Slip,
+  min_size: Span,
 ) {
   targets = targets_of(sketches)
   layout = Layout(small_screen, targets)
@@ -81,7 +103,7 @@ test "a choice keeps the rules on a painted screen" (
     under = points_of(Rect(x - radius, y - radius, 2 * radius + 1, 2 * radius + 1))
       .filter(p => (p.x - x).pow(2) + (p.y - y).pow(2) <= radius.pow(2))
       .map(p => canvas.get(p) else -1)
-    result = choose(layout, Touch(x, y, radius), Offset { x: across, y: down })
+    result = choose(layout, Touch(x, y, radius), Offset { x: across, y: down }, min_size)
     if result is :sure(hit) {
       expect canvas.get(hit.point) == hit.target and targets[hit.target].kind != :inert
       expect targets[hit.target].kind != :destructive or under.has(hit.target)

@@ -55,6 +55,16 @@ pub fn Rect.nearest(self, point: Point) -> Point {
   Point { x: point.x.clamp(@left, @right - 1), y: point.y.clamp(@top, @bottom - 1) }
 }
 
+// Moves each edge outward, and returns what's within the limit.
+pub fn grown(rect: Rect, across: Length, down: Length, limit: Rect) -> Rect {
+  Rect {
+    left: max(rect.left - across, limit.left),
+    top: max(rect.top - down, limit.top),
+    right: min(rect.right + across, limit.right),
+    bottom: min(rect.bottom + down, limit.bottom),
+  }
+}
+
 // Returns the closest point that's in any of the parts.
 pub fn nearest_in(parts: [Rect], to: Point) -> Point? {
   claim if result is some(point) { is_in_any(point, parts) }

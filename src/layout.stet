@@ -91,6 +91,12 @@ pub fn window_of(target: Target, bounds: Rect) -> Rect {
   bounds.intersection(target.clip else bounds)
 }
 
+pub fn is_in_front(targets: [Target], front: Size, back: Size) -> Bool {
+  proved require front < targets.size, back < targets.size
+
+  (targets[front].layer, front) > (targets[back].layer, back)
+}
+
 // Boxes that don't show are left out, so that a long page costs little more than one screen of it.
 fn frames_of(bounds: Rect, targets: [Target]) -> List<Frame> {
   claim every frame in result { frame.owner < targets.size }
@@ -149,19 +155,12 @@ fn uncovered(frame: Frame, frames: [Frame], targets: [Target]) -> List<Rect> {
           and not is_hidden(point, frame.owner, frames[..at], targets))
     }
 
-    if other.rect.overlaps(frame.rect) and rank(other, targets) > rank(frame, targets) {
+    if other.rect.overlaps(frame.rect) and is_in_front(targets, other.owner, frame.owner) {
       parts = subtract(parts, other.rect)
     }
   }
 
   parts
-}
-
-// Of two frames, the one with the greater rank is in front.
-fn rank(frame: Frame, targets: [Target]) -> (Int, Int) {
-  proved require frame.owner < targets.size
-
-  (targets[frame.owner].layer, frame.owner)
 }
 
 pub spec fn Layout.exposes(self, index: Int, point: Point) -> Bool {

@@ -1,11 +1,13 @@
 // Finds the targets that a touch may have meant, and gives each a score. No safety rule depends on
 // a score, so the numbers here can be tuned freely.
 
-import ./geometry { Point, Rect, bounding_box, nearest_in }
+import ./enlarge { is_in_margin }
+import ./geometry { Length, Point, Rect, bounding_box, nearest_in }
 import ./layout { Layout }
 import ./touch { Touch, half_width, is_in_contact, most_pressure_on, overlaps_any, pressure_on }
 
-// A finger that has less than this coverage of a target only grazes it.
+// A finger that has less than this coverage of a target only grazes it. An aim that's in a small
+// target's margin counts for this much, so it beats a graze of a neighbor but not a press.
 const solid_coverage = 0.25
 
 pub data Candidate {
@@ -18,22 +20,24 @@ pub data Candidate {
 
 // Returns a candidate for each box that's in reach, so a target may have several. `aim` is the
 // touch with the person's offset taken away.
-pub fn candidates(layout: Layout, touch: Touch, aim: Touch) -> List<Candidate> {
+pub fn candidates(layout: Layout, touch: Touch, aim: Touch, min_size: Length) -> List<Candidate> {
   claim every candidate in result { is_sound(candidate, layout, touch) }
 
   var found = List<Candidate>()
   for patch in layout.patches {
     if layout.targets[patch.owner].kind is :inert { continue }
-    is_touched = overlaps_any(touch, patch.parts)
-    if not (is_touched or overlaps_any(aim, patch.parts)) { continue }
-    point = nearest_in(patch.parts, aim.center) else never
+    point = nearest_in(patch.parts, aim.center) else continue
     extent = bounding_box(patch.parts)
+    is_touched = overlaps_any(touch, patch.parts)
+    is_enlarged = is_in_margin(aim.center, layout, patch.owner, extent, min_size)
+    if not (is_touched or is_enlarged or overlaps_any(aim, patch.parts)) { continue }
     covered = coverage(patch.parts, extent, aim)
     found.push(Candidate {
       target: patch.owner,
       point,
       thickness: min(extent.width(), extent.height()),
-      score: covered * closeness(point, aim),
+      score: (if is_enlarged { max(covered, solid_coverage) } else { covered })
+        * closeness(point, aim),
       is_pressed: is_touched and covered >= solid_coverage,
     })
   }
