@@ -1,18 +1,77 @@
 // Decides which small control a finger meant from its contact area, with a magnified second try
 // when close targets can't be told apart.
+//
+// Make a Screen from your targets whenever the layout changes, and pass each touch to `resolve`.
 
 pub module
 
 must not panic
 
-import ./src/choice
-import ./src/geometry
+import ./src/choice { choose, is_safe, is_wholly_on }
+import ./src/geometry { is_in_any, is_inside, is_within }
+import ./src/layout { Layout }
+import ./src/magnifier { magnify }
+import ./src/target
 import ./src/touch
+
+pub type Zoom = magnifier.Zoom
 
 pub type Coordinate = geometry.Coordinate
 pub type Length = geometry.Length
 pub type Point = geometry.Point
 pub type Rect = geometry.Rect
+pub type Kind = target.Kind
+pub type Target = target.Target
 pub type Touch = touch.Touch
 pub type Offset = touch.Offset
 pub type Hit = choice.Hit
+pub type Magnifier = magnifier.Magnifier
+
+pub type Outcome = hit(Hit) | miss | magnify(Magnifier)
+
+pub type Screen { layout: Layout, min_size: Length }
+
+// A target is known by its position in `targets`. One that shows less than `min_size` across or
+// down is enlarged. The default suits points or CSS pixels, so scale it if your unit is finer.
+pub fn Screen.new(bounds: Rect, take targets: List<Target>, min_size: Length = 44) -> Screen {
+  claim result.layout.bounds == bounds and result.layout.targets == old targets
+
+  Screen { layout: Layout(bounds, targets), min_size }
+}
+
+// Decides what a touch meant. `offset` is how far from their aim this person tends to land.
+pub fn Screen.resolve(self, touch: Touch, offset: Offset = Offset {}) -> Outcome {
+  claim if result is :hit(hit) { is_safe(hit, @layout, touch) }
+  claim every index in 0..@layout.targets.size {
+    if is_wholly_on(touch, @layout, index) { result is :hit(hit) and hit.target == index }
+  }
+
+  claim if result is :magnify(magnifier) {
+    is_within(magnifier.region, @layout.bounds) and is_within(magnifier.view, @layout.bounds)
+  }
+
+  claim if result is :magnify(magnifier) {
+    every index in magnifier.contenders {
+      any point: Point {
+        is_inside(point, magnifier.region) and @layout.exposes(index, point)
+      }
+    }
+  }
+
+  match choose(@layout, touch, offset, @min_size) {
+    :sure(hit) => :hit(hit)
+    :nothing => :miss
+    :unsure(contenders) => {
+      // Only something like a palm has contenders that are too far apart to magnify.
+      :magnify(magnify(contenders, @layout.bounds, touch.radius, @min_size) else return :miss)
+    }
+  }
+}
+
+// Returns the parts of a target that can be seen, as for a highlight. They overlap only where its
+// own boxes do.
+pub fn Screen.exposed_parts(self, target: Size) -> List<Rect> {
+  claim every point: Point { is_in_any(point, result) == @layout.exposes(target, point) }
+
+  @layout.exposed_parts(target)
+}

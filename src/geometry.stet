@@ -89,6 +89,12 @@ pub fn bounding_box(parts: [Rect]) -> Rect {
     if is_in_any(point, parts) { is_inside(point, result) }
   }
 
+  claim every outer: Rect {
+    if every part in parts { is_within(part, outer) } {
+      result.is_empty() or is_within(result, outer)
+    }
+  }
+
   var box = Rect { left: 0, top: 0, right: 0, bottom: 0 }
   for part in parts { box = joined(box, part) }
   box
@@ -142,6 +148,13 @@ fn add_part(edit parts: List<Rect>, part: Rect) {
 
 pub spec fn is_inside(point: Point, rect: Rect) -> Bool {
   rect.left <= point.x and point.x < rect.right and rect.top <= point.y and point.y < rect.bottom
+}
+
+pub spec fn is_within(inner: Rect, outer: Rect) -> Bool {
+  outer.left <= inner.left
+    and inner.right <= outer.right
+    and outer.top <= inner.top
+    and inner.bottom <= outer.bottom
 }
 
 pub spec fn is_in_any(point: Point, rects: [Rect]) -> Bool {

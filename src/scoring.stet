@@ -10,10 +10,12 @@ import ./touch { Touch, half_width, is_in_contact, most_pressure_on, overlaps_an
 // target's margin counts for this much, so it beats a graze of a neighbor but not a press.
 const solid_coverage = 0.25
 
+pub type Positive = Int where it >= 1
+
 pub data Candidate {
   target: Size,
-  point: Point,    // This is the exposed point that's closest to the aim.
-  thickness: Int,  // This is the shorter side of what's exposed.
+  point: Point,         // This is the exposed point that's closest to the aim.
+  thickness: Positive,  // This is the shorter side of what's exposed.
   score: F64,
   is_pressed: Bool,  // The finger really touches it, and its aim does more than graze it.
 }
