@@ -11,6 +11,7 @@ import ./src/choice { choose, is_safe, is_wholly_on }
 import ./src/geometry { is_in_any, is_inside, is_within }
 import ./src/layout { Layout }
 import ./src/magnifier { magnify }
+import ./src/second_try { is_safe_in_view, is_wholly_on_image, second_try }
 import ./src/target
 import ./src/touch
 
@@ -66,6 +67,20 @@ pub fn Screen.resolve(self, touch: Touch, offset: Offset = Offset {}) -> Outcome
       :magnify(magnify(contenders, @layout.bounds, touch.radius, @min_size) else return :miss)
     }
   }
+}
+
+// Decides a touch that's made while a magnifier is showing, and returns none for a miss. The touch
+// is passed as it came, and the hit's point is back in the unmagnified screen. If the layout has
+// changed under the magnifier, call this on the new Screen.
+pub fn Screen.retry(self, magnifier: Magnifier, touch: Touch, offset: Offset = Offset {}) -> Hit? {
+  claim if result is some(hit) { is_safe_in_view(hit, @layout, magnifier, touch) }
+  claim every index in 0..@layout.targets.size {
+    if is_wholly_on_image(touch, @layout, magnifier, index) {
+      result is some(hit) and hit.target == index
+    }
+  }
+
+  second_try(@layout, magnifier, touch, offset, @min_size)
 }
 
 // Returns the parts of a target that can be seen, as for a highlight. They overlap only where its

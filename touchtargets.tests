@@ -27,3 +27,45 @@ test "a palm across distant targets misses" {
   corners = [Rect(0, 0, 20, 20), Rect(380, 780, 20, 20)].map(box => Target { boxes: [box] })
   expect Screen(phone, corners).resolve(Touch(200, 400, 600)) == :miss
 }
+
+// Its region is 89 by 90 from (6, 73), and it shows at three times the size from (0, 0). So the
+// line between the first two links is at y = 135 in the view.
+fn magnifier_on(screen: Screen) -> Magnifier {
+  :magnify(magnifier) = screen.resolve(Touch(50, 118, 20)) else panic("the touch is between links")
+  expect magnifier.region == Rect(6, 73, 89, 90) and magnifier.view == Rect(0, 0, 267, 270)
+  magnifier
+}
+
+test "a second try tells the links apart, and gives a point on the real screen" {
+  screen = Screen(phone, links())
+  magnifier = magnifier_on(screen)
+  expect screen.retry(magnifier, Touch(90, 120, 20)) == Hit { target: 0, point: Point(36, 113) }
+  expect screen.retry(magnifier, Touch(90, 150, 20)) == Hit { target: 1, point: Point(36, 123) }
+}
+
+test "the offset isn't magnified" {
+  screen = Screen(phone, links())
+  hit = screen.retry(magnifier_on(screen), Touch(90, 141, 20), Offset { y: 12 })
+  expect hit == Hit { target: 0, point: Point(36, 116) }
+}
+
+test "a second try misses on a blank, and outside the view" {
+  screen = Screen(phone, links())
+  expect screen.retry(magnifier_on(screen), each(Touch(90, 30, 20), Touch(270, 110, 20))) is none
+}
+
+test "the better target wins a close second try, unless it's destructive" {
+  var targets = links()
+  targets[1].kind = :destructive
+  screen = Screen(phone, targets)
+  magnifier = magnifier_on(screen)
+  expect screen.retry(magnifier, Touch(90, 134, 20))?.target == 0
+  expect screen.retry(magnifier, Touch(90, 135, 20)) is none
+  expect screen.retry(magnifier, Touch(90, 145, 20))?.target == 1
+}
+
+test "a target that was covered since the magnifier opened doesn't win" {
+  magnifier = magnifier_on(Screen(phone, links()))
+  later = Screen(phone, links() + [Target { boxes: [phone], kind: :inert }])
+  expect later.retry(magnifier, Touch(90, 110, 20)) is none
+}

@@ -19,6 +19,44 @@ pub type Magnifier {
   claim @view.right - @view.left == (@region.right - @region.left) * @zoom
   claim @view.bottom - @view.top == (@region.bottom - @region.top) * @zoom
 
+// Returns the point of the screen that's shown at a spot, or none if the spot is outside the view.
+pub fn Magnifier.to_screen(self, spot: Point) -> Point? {
+  claim (result is not none) == is_inside(spot, @view)
+  claim if result is some(point) {
+    is_inside(point, @region)
+      and 0 <= (spot.x - @view.left) - (point.x - @region.left) * @zoom < @zoom
+      and 0 <= (spot.y - @view.top) - (point.y - @region.top) * @zoom < @zoom
+  }
+
+  if not @view.has(spot) { return none }
+  Point {
+    x: @region.left + (spot.x - @view.left) / @zoom,
+    y: @region.top + (spot.y - @view.top) / @zoom,
+  }
+}
+
+// Returns where a rectangle of the screen appears in the view. It's empty if none of it does.
+pub fn Magnifier.to_view(self, rect: Rect) -> Rect {
+  claim every spot: Point {
+    is_inside(spot, result) == (@to_screen(spot) is some(point) and is_inside(point, rect))
+  }
+
+  Rect {
+    left: @view_x(rect.left),
+    top: @view_y(rect.top),
+    right: @view_x(rect.right),
+    bottom: @view_y(rect.bottom),
+  }
+}
+
+fn Magnifier.view_x(self, x: Coordinate) -> Coordinate {
+  @view.left + (x.clamp(@region.left, @region.right) - @region.left) * @zoom
+}
+
+fn Magnifier.view_y(self, y: Coordinate) -> Coordinate {
+  @view.top + (y.clamp(@region.top, @region.bottom) - @region.top) * @zoom
+}
+
 // A stretch of one axis, which has `from` but not `to`.
 data Span { from: Coordinate, to: Coordinate }
 

@@ -46,3 +46,11 @@ test "there's a magnifier just when the contenders fit in half the screen" (
   expect all.all(one => magnifier.region.has(one.point))
   expect magnifier.view.intersection(phone) == magnifier.view
 }
+
+test "points and rectangles go between the screen and the view" {
+  magnifier = magnify([contender(0, 399, 0)], phone, 20, 44) else panic("there's room")
+  expect magnifier.to_screen(Point(135, 3)) == Point(311, 1)
+  expect magnifier.to_screen(Point(132, 3)) is none
+  expect magnifier.to_view(Rect(300, 1, 12, 2)) == Rect(133, 3, 3, 6)
+  expect magnifier.to_view(Rect(300, 1, 11, 2)).is_empty()
+}

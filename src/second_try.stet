@@ -1,0 +1,106 @@
+// Decides a touch on a magnifier. What the view shows is laid out as a screen of its own, so the
+// finger, the offset and the minimum size all keep their real sizes.
+
+import ./choice { Hit, choose, is_safe, is_wholly_on }
+import ./geometry { Length, Point, Rect, is_in_any, is_inside }
+import ./layout { Layout, window_of }
+import ./magnifier { Magnifier }
+import ./target { Target, is_drawn_at, is_exposed, is_over }
+import ./touch { Offset, Touch, is_in_contact }
+
+pub fn second_try(
+  layout: Layout,
+  magnifier: Magnifier,
+  touch: Touch,
+  offset: Offset,
+  min_size: Length,
+) -> Hit? {
+  claim if result is some(hit) { is_safe_in_view(hit, layout, magnifier, touch) }
+  claim every index in 0..layout.targets.size {
+    if is_wholly_on_image(touch, layout, magnifier, index) {
+      result is some(hit) and hit.target == index
+    }
+  }
+
+  image = magnified(layout, magnifier)
+  hit = try final_choice(image, touch, offset, min_size)
+  Hit { target: hit.target, point: magnifier.to_screen(hit.point) else never }
+}
+
+// There's no third try, so the best candidate wins a close call, unless it's destructive.
+fn final_choice(layout: Layout, touch: Touch, offset: Offset, min_size: Length) -> Hit? {
+  claim if result is some(hit) { is_safe(hit, layout, touch) }
+  claim every index in 0..layout.targets.size {
+    if is_wholly_on(touch, layout, index) { result is some(hit) and hit.target == index }
+  }
+
+  match choose(layout, touch, offset, min_size) {
+    :sure(hit) => hit
+    :nothing => none
+    :unsure(contenders) => {
+      best = try contenders.first()
+      if layout.targets[best.target].kind is :destructive { return none }
+      Hit { target: best.target, point: best.point }
+    }
+  }
+}
+
+fn magnified(layout: Layout, magnifier: Magnifier) -> Layout {
+  claim result.targets.size == layout.targets.size
+  claim every index, target in layout.targets { result.targets[index].kind == target.kind }
+  claim every index in 0..layout.targets.size {
+    every spot: Point {
+      result.exposes(index, spot) == is_shown_at(spot, layout, magnifier, index)
+    }
+  }
+
+  Layout(magnifier.view, layout.targets.map(target => image_of(target, layout.bounds, magnifier)))
+}
+
+fn image_of(target: Target, bounds: Rect, magnifier: Magnifier) -> Target {
+  claim result.layer == target.layer and result.kind == target.kind
+  claim every spot: Point {
+    is_drawn_at(spot, result)
+      == (magnifier.to_screen(spot) is some(point)
+        and is_inside(point, bounds)
+        and is_drawn_at(point, target))
+  }
+
+  Target {
+    ..target,
+    boxes: target.boxes.map(box => magnifier.to_view(box)),
+    clip: magnifier.to_view(window_of(target, bounds)),
+  }
+}
+
+// Whether this spot of the view shows an exposed point of the target.
+pub spec fn is_shown_at(spot: Point, layout: Layout, magnifier: Magnifier, index: Int) -> Bool {
+  magnifier.to_screen(spot) is some(point) and layout.exposes(index, point)
+}
+
+// What has to be true of any target that a second try returns.
+pub spec fn is_safe_in_view(hit: Hit, layout: Layout, magnifier: Magnifier, touch: Touch) -> Bool {
+  layout.exposes(hit.target, hit.point)
+    and is_inside(hit.point, magnifier.region)
+    and match layout.targets[hit.target].kind {
+      :ordinary => true
+      :destructive => any spot: Point {
+        is_shown_at(spot, layout, magnifier, hit.target) and is_in_contact(spot, touch)
+      }
+      :inert => false
+    }
+}
+
+// Whether all of the contact is on the magnified image of one target, which isn't inert.
+pub spec fn is_wholly_on_image(
+  touch: Touch,
+  layout: Layout,
+  magnifier: Magnifier,
+  index: Int,
+) -> Bool {
+  0 <= index < layout.targets.size
+    and layout.targets[index].kind is not :inert
+    and every spot: Point {
+      if is_in_contact(spot, touch) { is_shown_at(spot, layout, magnifier, index) }
+    }
+}
