@@ -8,7 +8,8 @@ pub module
 must not panic
 
 import ./src/choice { choose, is_safe, is_wholly_on }
-import ./src/geometry { is_in_any, is_inside, is_within }
+import ./src/geometry { bounding_box, is_in_any, is_inside, is_within }
+import ./src/habit { learn }
 import ./src/layout { Layout }
 import ./src/magnifier { magnify }
 import ./src/second_try { is_safe_in_view, is_wholly_on_image, second_try }
@@ -25,6 +26,7 @@ pub type Kind = target.Kind
 pub type Target = target.Target
 pub type Touch = touch.Touch
 pub type Offset = touch.Offset
+pub type Habit = habit.Habit
 pub type Hit = choice.Hit
 pub type Magnifier = magnifier.Magnifier
 
@@ -81,6 +83,12 @@ pub fn Screen.retry(self, magnifier: Magnifier, touch: Touch, offset: Offset = O
   }
 
   second_try(@layout, magnifier, touch, offset, @min_size)
+}
+
+// Tells a habit which target a touch turned out to mean. After a magnifier, pass the first touch
+// with the target that the second try chose.
+pub fn Screen.learn(self, edit habit: Habit, touch: Touch, target: Size) {
+  learn(edit habit, touch, bounding_box(@layout.exposed_parts(target)), @min_size)
 }
 
 // Returns the parts of a target that can be seen, as for a highlight. They overlap only where its

@@ -69,3 +69,12 @@ test "a target that was covered since the magnifier opened doesn't win" {
   later = Screen(phone, links() + [Target { boxes: [phone], kind: :inert }])
   expect later.retry(magnifier, Touch(90, 110, 20)) is none
 }
+
+test "a learned habit settles a touch that was in doubt" {
+  screen = Screen(phone, links())
+  low_touch = Touch(50, 118, 20)
+  var habit = Habit()
+  expect screen.resolve(low_touch, habit.offset()) is :magnify(_)
+  for _ in 0..10 { screen.learn(edit habit, low_touch, 0) }
+  expect screen.resolve(low_touch, habit.offset()) == :hit(Hit { target: 0, point: Point(50, 111) })
+}

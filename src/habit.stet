@@ -1,0 +1,61 @@
+// Learns a person's habitual offset from where their touches land on small targets.
+
+import ./geometry { Coordinate, Length, Rect }
+import ./touch { Offset, Touch }
+
+// The mean is kept in 256ths of a unit, so that small corrections aren't rounded away.
+const scale = 256
+
+// The starting offset counts as this many touches, so that one stray touch can't replace it.
+const first_weight = 3
+
+// Each new touch keeps at least one part in this many, so the mean follows a change of grip.
+const last_weight = 32
+
+type Scaled = Int where -1_000_000_000 * scale <= it <= 1_000_000_000 * scale
+type Weight = Int where first_weight <= it <= last_weight
+
+// A running mean of the slips along one axis.
+type Drift { mean: Scaled, weight: Weight = first_weight }
+
+pub type Habit { across: Drift, down: Drift }
+
+// To keep a habit between runs, save its offset, and start from that.
+pub fn Habit.new(start: Offset = Offset {}) -> Habit {
+  claim result.offset() == start
+
+  Habit { across: Drift { mean: start.x * scale }, down: Drift { mean: start.y * scale } }
+}
+
+pub fn Habit.offset(self) -> Offset { Offset { x: @across.rounded(), y: @down.rounded() } }
+
+// Takes it that the touch was aimed at the middle of the extent. That's only likely along an axis
+// where the extent is small, since a person may aim anywhere along a wide link.
+pub fn learn(edit habit: Habit, touch: Touch, extent: Rect, min_size: Length) {
+  // A touch that's this far out was meant for something else.
+  if not Touch { ..touch, radius: min_size }.overlaps(extent) { return }
+  if slip_along(touch.center.x, extent.left, extent.right, min_size) is some(slip) {
+    habit.across.add(slip)
+  }
+
+  if slip_along(touch.center.y, extent.top, extent.bottom, min_size) is some(slip) {
+    habit.down.add(slip)
+  }
+}
+
+// Returns how far the touched cell's middle is from the middle of a stretch. It's none if the
+// stretch is too long to say where the aim was, or the slip is too large to be a habit.
+fn slip_along(touched: Coordinate, from: Coordinate, to: Coordinate, min_size: Length) -> Scaled? {
+  slip = (2 * touched + 1 - from - to) * (scale / 2)
+  if to - from <= min_size and slip.abs() <= min_size * scale { slip } else { none }
+}
+
+fn Drift.add(edit self, slip: Scaled) {
+  // It moves toward the slip, and never past it.
+  claim min(old @mean, slip) <= @mean <= max(old @mean, slip)
+
+  @weight = min(@weight + 1, last_weight)
+  @mean += (slip - @mean) / @weight
+}
+
+fn Drift.rounded(self) -> Coordinate { (@mean + scale / 2).floor_div(scale) }

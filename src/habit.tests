@@ -1,0 +1,30 @@
+const icon = Rect(90, 90, 21, 21)
+
+fn after(touches: Int, touch: Touch, extent: Rect, start: Offset = Offset {}) -> Offset {
+  var habit = Habit(start)
+  for _ in 0..touches { learn(edit habit, touch, extent, 44) }
+  habit.offset()
+}
+
+test "one touch moves the offset a little, and many move it all the way" {
+  expect after(1, Touch(96, 108, 20), icon) == Offset { x: -1, y: 2 }
+  expect after(100, Touch(96, 108, 20), icon) == Offset { x: -4, y: 8 }
+}
+
+test "a settled habit follows a change of grip" {
+  var habit = Habit()
+  for _ in 0..1000 { learn(edit habit, Touch(106, 100, 20), icon, 44) }
+  for _ in 0..120 { learn(edit habit, Touch(94, 100, 20), icon, 44) }
+  expect habit.offset() == Offset { x: -6 }
+}
+
+test "a wide link teaches only the vertical offset, and a large card teaches nothing" {
+  start = Offset { x: 3, y: 3 }
+  expect after(100, Touch(110, 108, 20), Rect(0, 90, 200, 21), start) == Offset { x: 3, y: 8 }
+  expect after(100, Touch(110, 108, 20), Rect(0, 0, 200, 200), start) == start
+}
+
+test "a distant touch teaches nothing, and nor does a hidden target" {
+  expect after(100, Touch(108, 300, 20), icon) == Offset {}
+  expect after(100, Touch(108, 108, 20), Rect(100, 100, 0, 0)) == Offset {}
+}
