@@ -3,7 +3,7 @@
 
 import ./enlarge { is_in_margin }
 import ./geometry { Length, Point, Rect, bounding_box, nearest_in }
-import ./layout { Layout }
+import ./layout { Layout, is_in_front }
 import ./touch { Touch, half_width, is_in_contact, most_pressure_on, overlaps_any, pressure_on }
 
 // A finger that has less than this coverage of a target only grazes it. An aim that's in a small
@@ -34,6 +34,7 @@ pub fn candidates(layout: Layout, touch: Touch, aim: Touch, min_size: Length) ->
     is_enlarged = is_in_margin(aim.center, layout, patch.owner, extent, min_size)
     if not (is_touched or is_enlarged or overlaps_any(aim, patch.parts)) { continue }
     covered = coverage(patch.parts, extent, aim)
+    if covered < solid_coverage and is_on_panel_over(aim.center, layout, patch.owner) { continue }
     found.push(Candidate {
       target: patch.owner,
       point,
@@ -45,6 +46,15 @@ pub fn candidates(layout: Layout, touch: Touch, aim: Touch, min_size: Length) ->
   }
 
   found
+}
+
+// An inert target has no score to compete with. Without this test, a tap on a dialog's panel would
+// go to any link that it grazed on the page behind.
+fn is_on_panel_over(point: Point, layout: Layout, target: Size) -> Bool {
+  proved require target < layout.targets.size
+
+  other = layout.target_at(point) else return false
+  layout.targets[other].kind is :inert and is_in_front(layout.targets, other, target)
 }
 
 // The pressure on the parts, as a share of the most that something of their size could get. Plain

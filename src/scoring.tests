@@ -34,3 +34,11 @@ test "an inert target isn't a candidate, and nor is what it covers" {
   targets = [Target { boxes: [box] }, Target { boxes: [box], kind: :inert }]
   expect scored(targets, Touch(99, 50, 20)).is_empty()
 }
+
+test "from a panel in front of a target, a press reaches it and a graze doesn't" {
+  link = Target { boxes: [Rect(0, 0, 100, 100)] }
+  panel = Target { boxes: [Rect(0, 50, 200, 200)], kind: :inert }
+  expect scored([link, panel], Touch(50, 52, 20)).size == 1
+  expect scored([link, panel], Touch(50, 62, 20)).is_empty()
+  expect scored([panel, link], Touch(50, 112, 20)).size == 1
+}
