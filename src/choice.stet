@@ -53,6 +53,13 @@ fn enclosing_target(layout: Layout, touch: Touch) -> Size? {
 
   index = try layout.target_at(touch.center)
   if layout.targets[index].kind is :inert { return none }
+
+  // This settles most touches cheaply. It also keeps a palm on a crowded background from
+  // `spills_over`, whose time grows as the square of the parts in contact.
+  if layout.patches.any(patch => patch.owner != index and overlaps_any(touch, patch.parts)) {
+    return none
+  }
+
   if spills_over(touch, layout.exposed_parts(index), layout.bounds) { none } else { index }
 }
 
