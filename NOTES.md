@@ -13,3 +13,18 @@
 4. I never get a destructive target that my finger didn't touch.
 5. A magnifier fits on the screen, and shows every target that it's asking me about.
 6. Rules 1 to 4 hold in a magnifier too, for what it shows.
+
+## Other rules
+- The contact is every point within the radius of the center. A radius of 0 is just the center.
+- A touch whose center is off the screen misses. Otherwise, contact that's off the screen is ignored, so a touch at the edge can still be wholly on a target.
+- The aim is the center less the offset, stopped at the edge of the screen. The corrected point is the target's exposed point that's closest to the aim. If the scores decided, it's in the box that scored best.
+- Each box is enlarged by itself, from the bounding box of what's exposed of it. A short side grows equally at both ends, and stops at the clip and the screen.
+- Free space is where nothing shows, or only an inert target that's behind the one being enlarged. Where two margins overlap, the scores decide.
+- A target is in reach if the finger touches it, with or without the offset, or if the aim is in its margin.
+- A graze is less than a quarter of the pressure that something of that size could get. An aim in a margin scores as that quarter.
+- A graze doesn't reach a target from an inert one that's in front of it.
+- If the best candidate is destructive and is only grazed, or is reached only by its margin or the offset, the answer is a magnifier, even with no rival.
+- A rival is another target with at least 70% of the best score.
+- The zoom is a whole number from 2 to 8. If the contenders span more than half of the screen's width or height, as under a palm, the touch misses.
+- A second try that's centered outside the view misses. In a close call the best score wins, and the earlier target wins a tie, but if that target is destructive it's a miss.
+- A habit learns only along an axis where what's exposed of the target is at most `min_size`, and only from a touch within `min_size` of its middle on that axis. It ignores a touch that's further than that from the target. Recent touches count for more.
