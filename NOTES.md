@@ -18,7 +18,7 @@
 - The contact is every point within the radius of the center. A radius of 0 is just the center.
 - A touch whose center is off the screen misses. Otherwise, contact that's off the screen is ignored, so a touch at the edge can still be wholly on a target.
 - The aim is the center less the offset, stopped at the edge of the screen. The corrected point is the target's exposed point that's closest to the aim. If the scores decided, it's in the box that scored best.
-- Each box is enlarged by itself, from the bounding box of what's exposed of it. A short side grows equally at both ends, and stops at the clip and the screen.
+- Each box is enlarged by itself, and is small if the bounding box of what's exposed of it is. A short side grows equally at both ends. The margin lies only around what's exposed, and stops at the clip and the screen.
 - Free space is where nothing shows, or only an inert target that's behind the one being enlarged. Where two margins overlap, the scores decide.
 - A target is in reach if the finger touches it, with or without the offset, or if the aim is in its margin.
 - A graze is less than a quarter of the pressure that something of that size could get. An aim in a margin scores as that quarter.

@@ -78,3 +78,11 @@ test "a learned habit settles a touch that was in doubt" {
   for _ in 0..10 { screen.learn(edit habit, low_touch, 0) }
   expect screen.resolve(low_touch, habit.offset()) == :hit(Hit { target: 0, point: Point(50, 111) })
 }
+
+test "the hidden middle of a link has no margin" {
+  link = Target { boxes: [Rect(0, 100, 400, 18)] }
+  popup = Target { boxes: [Rect(10, 100, 380, 300)], kind: :inert }
+  screen = Screen(phone, [link, popup])
+  expect screen.resolve(Touch(200, 92, 5)) == :miss
+  expect screen.resolve(Touch(5, 92, 5)) == :hit(Hit { target: 0, point: Point(5, 100) })
+}

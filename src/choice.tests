@@ -107,6 +107,11 @@ test "a choice keeps the rules on a painted screen" (
     if result is :sure(hit) {
       expect canvas.get(hit.point) == hit.target and targets[hit.target].kind != :inert
       expect targets[hit.target].kind != :destructive or under.has(hit.target)
+
+      // The correction never carries a touch further than the finger, the habit and a margin reach.
+      aim = Point((x - across).clamp(0, 23), (y - down).clamp(0, 23))
+      reach = max(radius + across.abs() + down.abs(), min_size)
+      expect hit.point.squared_distance(aim) <= reach * reach
     }
 
     if under[0] >= 0 and under.all(i => i == under[0]) and targets[under[0]].kind != :inert {

@@ -1,4 +1,4 @@
-import ./geometry { bounding_box }
+import ./geometry { Rect }
 import ./scenes { points_of }
 import ./target { Kind, Target }
 
@@ -8,9 +8,8 @@ const icon = Target { boxes: [Rect(45, 45, 10, 10)] }
 // Returns the bounding box of the first target's margin, and how many points are in the margin.
 fn margin(targets: List<Target>, min_size: Length = 30) -> (Rect, Int) {
   layout = Layout(screen, targets)
-  extent = bounding_box(layout.exposed_parts(0))
-  points =
-    points_of(Rect(-20, -20, 140, 140)).filter(p => is_in_margin(p, layout, 0, extent, min_size))
+  points = points_of(Rect(-20, -20, 140, 140))
+    .filter(p => is_in_margin(p, layout, layout.patches[0], min_size))
   (bounding_box(points.map(p => Rect(p.x, p.y, 1, 1))), points.size)
 }
 

@@ -31,7 +31,7 @@ pub fn candidates(layout: Layout, touch: Touch, aim: Touch, min_size: Length) ->
     point = nearest_in(patch.parts, aim.center) else continue
     extent = bounding_box(patch.parts)
     is_touched = overlaps_any(touch, patch.parts)
-    is_enlarged = is_in_margin(aim.center, layout, patch.owner, extent, min_size)
+    is_enlarged = is_in_margin(aim.center, layout, patch, min_size)
     if not (is_touched or is_enlarged or overlaps_any(aim, patch.parts)) { continue }
     covered = coverage(patch.parts, extent, aim)
     if covered < solid_coverage and is_on_panel_over(aim.center, layout, patch.owner) { continue }
