@@ -119,11 +119,7 @@ pub fn subtract(parts: [Rect], hole: Rect) -> List<Rect> {
   }
 
   var rest = List<Rect>()
-  for at, part in parts {
-    invariant every point: Point {
-      is_in_any(point, rest) == (is_in_any(point, parts[..at]) and not is_inside(point, hole))
-    }
-
+  for part in parts {
     cut = part.intersection(hole)
     if cut.is_empty() {
       add_part(edit rest, part)

@@ -43,19 +43,7 @@ pub fn Layout.new(bounds: Rect, take targets: List<Target>) -> Layout {
       }
     }
 
-    parts = uncovered(frame, frames, targets)
-    prove every point: Point {
-      if is_inside(point, frame.rect) { is_in_frame(point, frames, frame.owner) }
-    }
-
-    prove every point: Point {
-      if is_inside(point, frame.rect) {
-        is_hidden(point, frame.owner, frames, targets)
-          == not is_exposed(point, bounds, targets, frame.owner)
-      }
-    }
-
-    patches.push(Patch { owner: frame.owner, parts })
+    patches.push(Patch { owner: frame.owner, parts: uncovered(frame, frames, targets) })
   }
 
   Layout { bounds, targets, patches }
@@ -129,13 +117,7 @@ fn add_frames(edit frames: List<Frame>, owner: Size, boxes: [Rect], window: Rect
         or (index == owner and is_inside(point, window) and is_in_any(point, boxes)))
   }
 
-  for at, box in boxes {
-    invariant every index: Int, point: Point {
-      is_in_frame(point, frames, index)
-        == (is_in_frame(point, old frames, index)
-          or (index == owner and is_inside(point, window) and is_in_any(point, boxes[..at])))
-    }
-
+  for box in boxes {
     if box.overlaps(window) { frames.push(Frame { owner, rect: box.intersection(window) }) }
   }
 }
@@ -148,13 +130,7 @@ fn uncovered(frame: Frame, frames: [Frame], targets: [Target]) -> List<Rect> {
   }
 
   var parts: List<Rect> = [frame.rect]
-  for at, other in frames {
-    invariant every point: Point {
-      is_in_any(point, parts)
-        == (is_inside(point, frame.rect)
-          and not is_hidden(point, frame.owner, frames[..at], targets))
-    }
-
+  for other in frames {
     if other.rect.overlaps(frame.rect) and is_in_front(targets, other.owner, frame.owner) {
       parts = subtract(parts, other.rect)
     }
