@@ -44,6 +44,7 @@ pub fn Screen.new(bounds: Rect, take targets: List<Target>, min_size: Length = 4
 
 // Decides what a touch meant. `offset` is how far from their aim this person tends to land.
 pub fn Screen.resolve(self, touch: Touch, offset: Offset = Offset {}) -> Outcome {
+  claim if not is_inside(touch.center, @layout.bounds) { result is :miss }
   claim if result is :hit(hit) { is_safe(hit, @layout, touch) }
   claim every index in 0..@layout.targets.size {
     if is_wholly_on(touch, @layout, index) { result is :hit(hit) and hit.target == index }
@@ -75,6 +76,7 @@ pub fn Screen.resolve(self, touch: Touch, offset: Offset = Offset {}) -> Outcome
 // is passed as it came, and the hit's point is back in the unmagnified screen. If the layout has
 // changed under the magnifier, call this on the new Screen.
 pub fn Screen.retry(self, magnifier: Magnifier, touch: Touch, offset: Offset = Offset {}) -> Hit? {
+  claim if not is_inside(touch.center, magnifier.view) { result is none }
   claim if result is some(hit) { is_safe_in_view(hit, @layout, magnifier, touch) }
   claim every index in 0..@layout.targets.size {
     if is_wholly_on_image(touch, @layout, magnifier, index) {

@@ -28,6 +28,37 @@ test "a palm across distant targets misses" {
   expect Screen(phone, corners).resolve(Touch(200, 400, 600)) == :miss
 }
 
+// Each is the way from the middle of a screen to one of its edges.
+const directions = [(-1, 0), (1, 0), (0, -1), (0, 1)]
+
+// A card fills a square screen, and has a button in its middle.
+fn card_and_button() -> Screen {
+  bounds = Rect(-100, -100, 201, 201)
+  Screen(bounds, [Target { boxes: [bounds] }, Target { boxes: [Rect(-20, -20, 41, 41)] }])
+}
+
+test "a touch that hangs off the screen is still wholly on a target, wherever the offset points" {
+  (x, y) = each(directions)
+  to_button = Offset { x: 98 * x, y: 98 * y }
+  expect card_and_button().resolve(Touch(98 * x, 98 * y, 10), to_button) is :hit(hit)
+    and hit.target == 0
+}
+
+test "so is one that hangs off a magnifier's view" {
+  screen = card_and_button()
+  :magnify(magnifier) = screen.resolve(Touch(21, 0, 20)) else panic("the touch is on both")
+  view = magnifier.view
+  button = magnifier.to_view(Rect(0, 0, 1, 1))
+  touch = each(
+    Touch(view.left, button.top, 2),
+    Touch(view.right - 1, button.top, 2),
+    Touch(button.left, view.top, 2),
+    Touch(button.left, view.bottom - 1, 2),
+  )
+  to_button = Offset { x: touch.center.x - button.left, y: touch.center.y - button.top }
+  expect screen.retry(magnifier, touch, to_button)?.target == 0
+}
+
 // Its region is 89 by 90 from (6, 73), and it shows at three times the size from (0, 0). So the
 // line between the first two links is at y = 135 in the view.
 fn magnifier_on(screen: Screen) -> Magnifier {

@@ -99,11 +99,15 @@ pub spec fn is_safe(hit: Hit, layout: Layout, touch: Touch) -> Bool {
   }
 }
 
-// Whether all of the contact is on exposed parts of one target, which isn't inert.
+// Whether the touch is centered on the screen, and all of its contact with the screen is on exposed
+// parts of one target, which isn't inert.
 pub spec fn is_wholly_on(touch: Touch, layout: Layout, index: Int) -> Bool {
   0 <= index < layout.targets.size
     and layout.targets[index].kind is not :inert
+    and is_inside(touch.center, layout.bounds)
     and every point: Point {
-      if is_in_contact(point, touch) { layout.exposes(index, point) }
+      if is_in_contact(point, touch) and is_inside(point, layout.bounds) {
+        layout.exposes(index, point)
+      }
     }
 }

@@ -102,8 +102,14 @@ test "a choice keeps the rules on a painted screen" (
   for x in -2..26 {
     under = points_of(Rect(x - radius, y - radius, 2 * radius + 1, 2 * radius + 1))
       .filter(p => (p.x - x).pow(2) + (p.y - y).pow(2) <= radius.pow(2))
+      .filter(p => small_screen.has(p))
       .map(p => canvas.get(p) else -1)
     result = choose(layout, Touch(x, y, radius), Offset { x: across, y: down }, min_size)
+    if not small_screen.has(Point(x, y)) {
+      expect result == :nothing
+      continue
+    }
+
     if result is :sure(hit) {
       expect canvas.get(hit.point) == hit.target and targets[hit.target].kind != :inert
       expect targets[hit.target].kind != :destructive or under.has(hit.target)

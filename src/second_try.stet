@@ -15,6 +15,7 @@ pub fn second_try(
   offset: Offset,
   min_size: Length,
 ) -> Hit? {
+  claim if not is_inside(touch.center, magnifier.view) { result is none }
   claim if result is some(hit) { is_safe_in_view(hit, layout, magnifier, touch) }
   claim every index in 0..layout.targets.size {
     if is_wholly_on_image(touch, layout, magnifier, index) {
@@ -46,7 +47,7 @@ fn final_choice(layout: Layout, touch: Touch, offset: Offset, min_size: Length) 
 }
 
 fn magnified(layout: Layout, magnifier: Magnifier) -> Layout {
-  claim result.targets.size == layout.targets.size
+  claim result.bounds == magnifier.view and result.targets.size == layout.targets.size
   claim every index, target in layout.targets { result.targets[index].kind == target.kind }
   claim every index in 0..layout.targets.size {
     every spot: Point {
@@ -91,7 +92,8 @@ pub spec fn is_safe_in_view(hit: Hit, layout: Layout, magnifier: Magnifier, touc
     }
 }
 
-// Whether all of the contact is on the magnified image of one target, which isn't inert.
+// Whether the touch is centered in the view, and all of its contact with the view is on the
+// magnified image of one target, which isn't inert.
 pub spec fn is_wholly_on_image(
   touch: Touch,
   layout: Layout,
@@ -100,7 +102,10 @@ pub spec fn is_wholly_on_image(
 ) -> Bool {
   0 <= index < layout.targets.size
     and layout.targets[index].kind is not :inert
+    and is_inside(touch.center, magnifier.view)
     and every spot: Point {
-      if is_in_contact(spot, touch) { is_shown_at(spot, layout, magnifier, index) }
+      if is_in_contact(spot, touch) and is_inside(spot, magnifier.view) {
+        is_shown_at(spot, layout, magnifier, index)
+      }
     }
 }
