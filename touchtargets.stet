@@ -38,6 +38,7 @@ pub type Screen { layout: Layout, min_size: Length }
 // down is enlarged. The default suits points or CSS pixels, so scale it if your unit is finer.
 pub fn Screen.new(bounds: Rect, take targets: List<Target>, min_size: Length = 44) -> Screen {
   claim result.layout.bounds == bounds and result.layout.targets == old targets
+  claim result.min_size == min_size
 
   Screen { layout: Layout(bounds, targets), min_size }
 }
