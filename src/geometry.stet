@@ -90,7 +90,7 @@ pub fn bounding_box(parts: [Rect]) -> Rect {
   }
 
   claim every outer: Rect {
-    if every part in parts { is_within(part, outer) } {
+    if every part in parts { part.is_empty() or is_within(part, outer) } {
       result.is_empty() or is_within(result, outer)
     }
   }
@@ -114,6 +114,7 @@ fn joined(a: Rect, b: Rect) -> Rect {
 // Returns what's left of the parts once the hole is cut out of them. If the parts don't overlap
 // each other, then neither do the results.
 pub fn subtract(parts: [Rect], hole: Rect) -> List<Rect> {
+  claim has_none_empty(result)
   claim every point: Point {
     is_in_any(point, result) == (is_in_any(point, parts) and not is_inside(point, hole))
   }
@@ -155,4 +156,8 @@ pub spec fn is_within(inner: Rect, outer: Rect) -> Bool {
 
 pub spec fn is_in_any(point: Point, rects: [Rect]) -> Bool {
   any rect in rects { is_inside(point, rect) }
+}
+
+pub spec fn has_none_empty(rects: [Rect]) -> Bool {
+  every rect in rects { rect.left < rect.right and rect.top < rect.bottom }
 }

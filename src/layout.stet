@@ -1,6 +1,6 @@
 // Works out which parts of each target are exposed.
 
-import ./geometry { Point, Rect, is_in_any, is_inside, subtract }
+import ./geometry { Point, Rect, has_none_empty, is_in_any, is_inside, subtract }
 import ./target { Target, is_drawn_at, is_exposed, is_over }
 
 // One box of the target whose index is `owner`, cut down to its clip and the screen.
@@ -14,7 +14,7 @@ pub type Layout {
   pub readonly targets: List<Target>,
   pub readonly patches: List<Patch>,
 }
-  claim every patch in @patches { patch.owner < @targets.size }
+  claim every patch in @patches { patch.owner < @targets.size and has_none_empty(patch.parts) }
 
   // The patches hold all that's exposed, and nothing else.
   claim every patch in @patches {
@@ -26,6 +26,21 @@ pub type Layout {
   claim every index in 0..@targets.size {
     every point: Point {
       if is_exposed(point, @bounds, @targets, index) { is_in_patch(point, @patches, index) }
+    }
+  }
+
+  // Each patch is what's exposed of one box, and each box that shows has a patch.
+  claim every patch in @patches {
+    any box in @targets[patch.owner].boxes { is_patch_of(patch, box, @bounds, @targets) }
+  }
+
+  claim every index, target in @targets {
+    every box in target.boxes {
+      if box.overlaps(window_of(target, @bounds)) {
+        any patch in @patches {
+          patch.owner == index and is_patch_of(patch, box, @bounds, @targets)
+        }
+      }
     }
   }
 
@@ -87,7 +102,7 @@ pub fn is_in_front(targets: [Target], front: Size, back: Size) -> Bool {
 
 // Boxes that don't show are left out, so that a long page costs little more than one screen of it.
 fn frames_of(bounds: Rect, targets: [Target]) -> List<Frame> {
-  claim every frame in result { frame.owner < targets.size }
+  claim every frame in result { frame.owner < targets.size and not frame.rect.is_empty() }
   claim every index in 0..targets.size {
     every point: Point {
       is_in_frame(point, result, index)
@@ -95,8 +110,28 @@ fn frames_of(bounds: Rect, targets: [Target]) -> List<Frame> {
     }
   }
 
+  claim every frame in result {
+    any box in targets[frame.owner].boxes {
+      frame.rect == box.intersection(window_of(targets[frame.owner], bounds))
+    }
+  }
+
+  claim every index, target in targets {
+    has_frames(result, index, target.boxes, window_of(target, bounds))
+  }
+
   var frames = List<Frame>()
   for owner, target in targets {
+    invariant every frame in frames {
+      frame.owner < owner and any box in targets[frame.owner].boxes {
+        frame.rect == box.intersection(window_of(targets[frame.owner], bounds))
+      }
+    }
+
+    invariant every index in 0..owner {
+      has_frames(frames, index, targets[index].boxes, window_of(targets[index], bounds))
+    }
+
     invariant every index in 0..targets.size {
       every point: Point {
         is_in_frame(point, frames, index)
@@ -117,6 +152,14 @@ fn add_frames(edit frames: List<Frame>, owner: Size, boxes: [Rect], window: Rect
         or (index == owner and is_inside(point, window) and is_in_any(point, boxes)))
   }
 
+  claim every frame in old frames { frames.has(frame) }
+  claim every frame in frames {
+    (old frames).has(frame)
+      or (frame.owner == owner and any box in boxes { frame.rect == box.intersection(window) })
+  }
+
+  claim has_frames(frames, owner, boxes, window)
+
   for box in boxes {
     if box.overlaps(window) { frames.push(Frame { owner, rect: box.intersection(window) }) }
   }
@@ -124,6 +167,7 @@ fn add_frames(edit frames: List<Frame>, owner: Size, boxes: [Rect], window: Rect
 
 fn uncovered(frame: Frame, frames: [Frame], targets: [Target]) -> List<Rect> {
   proved require frame.owner < targets.size, every other in frames { other.owner < targets.size }
+  claim if not frame.rect.is_empty() { has_none_empty(result) }
   claim every point: Point {
     is_in_any(point, result)
       == (is_inside(point, frame.rect) and not is_hidden(point, frame.owner, frames, targets))
@@ -154,5 +198,22 @@ spec fn is_in_frame(point: Point, frames: [Frame], index: Int) -> Bool {
 spec fn is_hidden(point: Point, index: Int, frames: [Frame], targets: [Target]) -> Bool {
   any frame in frames {
     is_over(targets, frame.owner, index) and is_inside(point, frame.rect)
+  }
+}
+
+spec fn has_frames(frames: [Frame], index: Int, boxes: [Rect], window: Rect) -> Bool {
+  every box in boxes {
+    if box.overlaps(window) {
+      any frame in frames {
+        frame.owner == index and frame.rect == box.intersection(window)
+      }
+    }
+  }
+}
+
+pub spec fn is_patch_of(patch: Patch, box: Rect, bounds: Rect, targets: [Target]) -> Bool {
+  every point: Point {
+    is_in_any(point, patch.parts)
+      == (is_inside(point, box) and is_exposed(point, bounds, targets, patch.owner))
   }
 }
