@@ -7,12 +7,12 @@ pub module
 
 must not panic
 
-import ./src/choice { choose, is_safe, is_wholly_on }
+import ./src/choice { choose, is_safe, is_wholly_on, reaches, reaches_only }
 import ./src/geometry { bounding_box, is_in_any, is_inside, is_within }
 import ./src/habit { learn }
 import ./src/layout { Layout }
 import ./src/magnifier { magnify }
-import ./src/second_try { is_safe_in_view, is_wholly_on_image, second_try }
+import ./src/second_try { is_safe_in_view, is_wholly_on_image, magnified, second_try }
 import ./src/target
 import ./src/touch
 
@@ -51,6 +51,13 @@ pub fn Screen.resolve(self, touch: Touch, offset: Offset = Offset {}) -> Outcome
     if is_wholly_on(touch, @layout, index) { result is :hit(hit) and hit.target == index }
   }
 
+  claim if result is :hit(hit) { reaches(touch, offset, @layout, hit.target, @min_size) }
+  claim every index in 0..@layout.targets.size {
+    if reaches_only(touch, offset, @layout, index, @min_size) {
+      result is :hit(hit) and hit.target == index
+    }
+  }
+
   claim if result is :magnify(magnifier) {
     is_within(magnifier.region, @layout.bounds) and is_within(magnifier.view, @layout.bounds)
   }
@@ -81,6 +88,14 @@ pub fn Screen.retry(self, magnifier: Magnifier, touch: Touch, offset: Offset = O
   claim if result is some(hit) { is_safe_in_view(hit, @layout, magnifier, touch) }
   claim every index in 0..@layout.targets.size {
     if is_wholly_on_image(touch, @layout, magnifier, index) {
+      result is some(hit) and hit.target == index
+    }
+  }
+
+  spec image = magnified(@layout, magnifier)
+  claim if result is some(hit) { reaches(touch, offset, image, hit.target, @min_size) }
+  claim every index in 0..@layout.targets.size {
+    if reaches_only(touch, offset, image, index, @min_size) {
       result is some(hit) and hit.target == index
     }
   }

@@ -2,8 +2,8 @@
 
 import ./geometry { Length, Point, Rect, is_in_any, is_inside, nearest_in, subtract }
 import ./layout { Layout }
-import ./scoring { Candidate, candidates, is_sound, is_touching }
-import ./touch { Offset, Touch, aimed, is_in_contact, overlaps_any }
+import ./scoring { Candidate, candidates, is_behind_panel, is_in_reach, is_sound, is_touching }
+import ./touch { Offset, Touch, aim_of, aimed, is_in_contact, overlaps_any }
 
 // A candidate can't be told apart from the best one if it has this share of its score.
 const rival_share = 0.7
@@ -22,6 +22,17 @@ pub fn choose(layout: Layout, touch: Touch, offset: Offset, min_size: Length) ->
 
   claim every index in 0..layout.targets.size {
     if is_wholly_on(touch, layout, index) { result is :sure(hit) and hit.target == index }
+  }
+
+  claim if result is :sure(hit) { reaches(touch, offset, layout, hit.target, min_size) }
+  claim if result is :unsure(contenders) {
+    every contender in contenders { reaches(touch, offset, layout, contender.target, min_size) }
+  }
+
+  claim every index in 0..layout.targets.size {
+    if reaches_only(touch, offset, layout, index, min_size) {
+      result is :sure(hit) and hit.target == index
+    }
   }
 
   if not layout.bounds.has(touch.center) { return :nothing }
@@ -85,9 +96,14 @@ fn spills_over(touch: Touch, parts: [Rect], bounds: Rect) -> Bool {
 
 // Returns the best candidate and those that come close to it, best first.
 fn front_runners(all: [Candidate]) -> List<Candidate> {
+  claim result.is_empty() == all.is_empty()
+  claim every runner in result {
+    any candidate in all { identical(candidate, runner) }
+  }
+
   ranked = all.sorted_by(candidate => -candidate.score)
   best = ranked.first() else return []
-  ranked.filter(candidate => candidate.score >= rival_share * best.score)
+  [best] + ranked[1..].filter(candidate => candidate.score >= rival_share * best.score)
 }
 
 // What has to be true of any target that's returned.
@@ -109,5 +125,33 @@ pub spec fn is_wholly_on(touch: Touch, layout: Layout, index: Int) -> Bool {
       if is_in_contact(point, touch) and is_inside(point, layout.bounds) {
         layout.exposes(index, point)
       }
+    }
+}
+
+// Whether the touch is centered on the screen, and has the target in reach.
+pub spec fn reaches(
+  touch: Touch,
+  offset: Offset,
+  layout: Layout,
+  index: Int,
+  min_size: Int,
+) -> Bool {
+  is_inside(touch.center, layout.bounds)
+    and is_in_reach(touch, aim_of(touch, offset, layout.bounds), layout, index, min_size)
+}
+
+// Whether an ordinary target is the only one in reach, and the aim isn't on a panel in front of it.
+pub spec fn reaches_only(
+  touch: Touch,
+  offset: Offset,
+  layout: Layout,
+  index: Int,
+  min_size: Int,
+) -> Bool {
+  reaches(touch, offset, layout, index, min_size)
+    and layout.targets[index].kind is :ordinary
+    and not is_behind_panel(aim_of(touch, offset, layout.bounds).center, layout, index)
+    and every other in 0..layout.targets.size {
+      if other != index { not reaches(touch, offset, layout, other, min_size) }
     }
 }

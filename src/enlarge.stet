@@ -60,6 +60,12 @@ fn is_free_for(point: Point, layout: Layout, target: Size) -> Bool {
   layout.targets[other].kind is :inert and is_in_front(layout.targets, target, other)
 }
 
+// Whether the point is in the margin of one of the target's boxes.
+pub spec fn is_enlarged_to(point: Point, layout: Layout, index: Int, min_size: Int) -> Bool {
+  is_free(point, layout, index)
+    and any box in layout.targets[index].boxes { is_near(point, layout, index, box, min_size) }
+}
+
 // Whether the target may spread over this point.
 pub spec fn is_free(point: Point, layout: Layout, index: Int) -> Bool {
   0 <= index < layout.targets.size

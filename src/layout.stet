@@ -91,6 +91,11 @@ pub fn Layout.exposed_parts(self, index: Int) -> List<Rect> {
 
 // Returns the part of the screen in which a target is allowed to show.
 pub fn window_of(target: Target, bounds: Rect) -> Rect {
+  claim every point: Point {
+    is_inside(point, result)
+      == (is_inside(point, bounds) and if target.clip is some(clip) { is_inside(point, clip) })
+  }
+
   bounds.intersection(target.clip else bounds)
 }
 

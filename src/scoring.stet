@@ -1,9 +1,10 @@
 // Finds the targets that a touch may have meant, and gives each a score. No safety rule depends on
 // a score, so the numbers here can be tuned freely.
 
-import ./enlarge { is_in_margin }
-import ./geometry { Length, Point, Rect, bounding_box, nearest_in }
-import ./layout { Layout, is_in_front }
+import ./enlarge { is_enlarged_to, is_free, is_in_margin, is_near }
+import ./geometry { Length, Point, Rect, bounding_box, is_in_any, nearest_in }
+import ./layout { Layout, Patch, is_in_front, is_patch_of }
+import ./target { is_over }
 import ./touch { Touch, half_width, is_in_contact, most_pressure_on, overlaps_any, pressure_on }
 
 // A finger that has less than this coverage of a target only grazes it. An aim that's in a small
@@ -24,9 +25,31 @@ pub data Candidate {
 // touch with the person's offset taken away.
 pub fn candidates(layout: Layout, touch: Touch, aim: Touch, min_size: Length) -> List<Candidate> {
   claim every candidate in result { is_sound(candidate, layout, touch) }
+  claim every candidate in result { is_in_reach(touch, aim, layout, candidate.target, min_size) }
+  claim every index in 0..layout.targets.size {
+    if is_in_reach(touch, aim, layout, index, min_size)
+        and not is_behind_panel(aim.center, layout, index) {
+      any candidate in result { candidate.target == index }
+    }
+  }
+
+  prove every index in 0..layout.targets.size {
+    if is_in_reach(touch, aim, layout, index, min_size) {
+      any patch in layout.patches {
+        patch.owner == index and reaches_patch(touch, aim, layout, patch, min_size)
+      }
+    }
+  }
 
   var found = List<Candidate>()
-  for patch in layout.patches {
+  for at, patch in layout.patches {
+    invariant every i in 0..at {
+      if reaches_patch(touch, aim, layout, layout.patches[i], min_size)
+          and not is_behind_panel(aim.center, layout, layout.patches[i].owner) {
+        any candidate in found { candidate.target == layout.patches[i].owner }
+      }
+    }
+
     if layout.targets[patch.owner].kind is :inert { continue }
     point = nearest_in(patch.parts, aim.center) else continue
     extent = bounding_box(patch.parts)
@@ -52,6 +75,7 @@ pub fn candidates(layout: Layout, touch: Touch, aim: Touch, min_size: Length) ->
 // go to any link that it grazed on the page behind.
 fn is_on_panel_over(point: Point, layout: Layout, target: Size) -> Bool {
   proved require target < layout.targets.size
+  claim result == is_behind_panel(point, layout, target)
 
   other = layout.target_at(point) else return false
   layout.targets[other].kind is :inert and is_in_front(layout.targets, other, target)
@@ -80,4 +104,47 @@ pub spec fn is_sound(candidate: Candidate, layout: Layout, touch: Touch) -> Bool
 // Whether some exposed point of the target is under the finger.
 pub spec fn is_touching(touch: Touch, layout: Layout, index: Int) -> Bool {
   any point: Point { layout.exposes(index, point) and is_in_contact(point, touch) }
+}
+
+// Whether the finger touches a target that can be chosen, with or without the offset, or aims at
+// its margin.
+pub spec fn is_in_reach(
+  touch: Touch,
+  aim: Touch,
+  layout: Layout,
+  index: Int,
+  min_size: Int,
+) -> Bool {
+  0 <= index < layout.targets.size
+    and layout.targets[index].kind is not :inert
+    and (is_touching(touch, layout, index)
+      or is_touching(aim, layout, index)
+      or is_enlarged_to(aim.center, layout, index, min_size))
+}
+
+spec fn reaches_patch(
+  touch: Touch,
+  aim: Touch,
+  layout: Layout,
+  patch: Patch,
+  min_size: Int,
+) -> Bool {
+  0 <= patch.owner < layout.targets.size
+    and layout.targets[patch.owner].kind is not :inert
+    and ((any point: Point {
+      is_in_any(point, patch.parts) and (is_in_contact(point, touch) or is_in_contact(point, aim))
+    })
+      or (is_free(aim.center, layout, patch.owner) and any box: Rect {
+        is_patch_of(patch, box, layout.bounds, layout.targets)
+          and is_near(aim.center, layout, patch.owner, box, min_size)
+      }))
+}
+
+// Whether what shows at this point is inert, and in front of the target.
+pub spec fn is_behind_panel(point: Point, layout: Layout, index: Int) -> Bool {
+  any other in 0..layout.targets.size {
+    layout.exposes(other, point)
+      and layout.targets[other].kind is :inert
+      and is_over(layout.targets, other, index)
+  }
 }

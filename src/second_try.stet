@@ -1,7 +1,7 @@
 // Decides a touch on a magnifier. What the view shows is laid out as a screen of its own, so the
 // finger, the offset and the minimum size all keep their real sizes.
 
-import ./choice { Hit, choose, is_safe, is_wholly_on }
+import ./choice { Hit, choose, is_safe, is_wholly_on, reaches, reaches_only }
 import ./geometry { Length, Point, Rect, is_in_any, is_inside }
 import ./layout { Layout, window_of }
 import ./magnifier { Magnifier }
@@ -23,8 +23,15 @@ pub fn second_try(
     }
   }
 
-  image = magnified(layout, magnifier)
-  hit = try final_choice(image, touch, offset, min_size)
+  spec image = magnified(layout, magnifier)
+  claim if result is some(hit) { reaches(touch, offset, image, hit.target, min_size) }
+  claim every index in 0..layout.targets.size {
+    if reaches_only(touch, offset, image, index, min_size) {
+      result is some(hit) and hit.target == index
+    }
+  }
+
+  hit = try final_choice(magnified(layout, magnifier), touch, offset, min_size)
   Hit { target: hit.target, point: magnifier.to_screen(hit.point) else never }
 }
 
@@ -33,6 +40,13 @@ fn final_choice(layout: Layout, touch: Touch, offset: Offset, min_size: Length) 
   claim if result is some(hit) { is_safe(hit, layout, touch) }
   claim every index in 0..layout.targets.size {
     if is_wholly_on(touch, layout, index) { result is some(hit) and hit.target == index }
+  }
+
+  claim if result is some(hit) { reaches(touch, offset, layout, hit.target, min_size) }
+  claim every index in 0..layout.targets.size {
+    if reaches_only(touch, offset, layout, index, min_size) {
+      result is some(hit) and hit.target == index
+    }
   }
 
   match choose(layout, touch, offset, min_size) {
@@ -46,9 +60,13 @@ fn final_choice(layout: Layout, touch: Touch, offset: Offset, min_size: Length) 
   }
 }
 
-fn magnified(layout: Layout, magnifier: Magnifier) -> Layout {
+// Returns what the view shows, as a screen of its own.
+pub fn magnified(layout: Layout, magnifier: Magnifier) -> Layout {
   claim result.bounds == magnifier.view and result.targets.size == layout.targets.size
-  claim every index, target in layout.targets { result.targets[index].kind == target.kind }
+  claim every index, target in layout.targets {
+    is_image_of(result.targets[index], target, layout.bounds, magnifier)
+  }
+
   claim every index in 0..layout.targets.size {
     every spot: Point {
       result.exposes(index, spot) == is_shown_at(spot, layout, magnifier, index)
@@ -59,7 +77,7 @@ fn magnified(layout: Layout, magnifier: Magnifier) -> Layout {
 }
 
 fn image_of(target: Target, bounds: Rect, magnifier: Magnifier) -> Target {
-  claim result.layer == target.layer and result.kind == target.kind
+  claim is_image_of(result, target, bounds, magnifier)
   claim every spot: Point {
     is_drawn_at(spot, result)
       == (magnifier.to_screen(spot) is some(point)
@@ -72,6 +90,15 @@ fn image_of(target: Target, bounds: Rect, magnifier: Magnifier) -> Target {
     boxes: target.boxes.map(box => magnifier.to_view(box)),
     clip: magnifier.to_view(window_of(target, bounds)),
   }
+}
+
+// An image has the target's layer and kind, and each of its boxes and its clip, magnified.
+spec fn is_image_of(image: Target, target: Target, bounds: Rect, magnifier: Magnifier) -> Bool {
+  image.layer == target.layer
+    and image.kind == target.kind
+    and image.clip == magnifier.to_view(window_of(target, bounds))
+    and image.boxes.size == target.boxes.size
+    and every at, box in target.boxes { image.boxes[at] == magnifier.to_view(box) }
 }
 
 // Whether this spot of the view shows an exposed point of the target.

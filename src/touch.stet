@@ -16,6 +16,7 @@ pub fn Touch.new(x: Coordinate, y: Coordinate, radius: Length) -> Touch {
 // screen, so it stops at the edge.
 pub fn aimed(touch: Touch, offset: Offset, bounds: Rect) -> Touch {
   proved require not bounds.is_empty()
+  claim result == aim_of(touch, offset, bounds)
 
   x = (touch.center.x - offset.x).clamp(bounds.left, bounds.right - 1)
   y = (touch.center.y - offset.y).clamp(bounds.top, bounds.bottom - 1)
@@ -65,4 +66,11 @@ pub spec fn is_in_contact(point: Point, touch: Touch) -> Bool {
   across = point.x - touch.center.x
   down = point.y - touch.center.y
   across * across + down * down <= touch.radius * touch.radius
+}
+
+// The touch less the offset, stopped at the edge of the screen.
+pub spec fn aim_of(touch: Touch, offset: Offset, bounds: Rect) -> Touch {
+  x = max(bounds.left, min(touch.center.x - offset.x, bounds.right - 1))
+  y = max(bounds.top, min(touch.center.y - offset.y, bounds.bottom - 1))
+  Touch { center: Point { x, y }, radius: touch.radius }
 }
