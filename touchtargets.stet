@@ -12,7 +12,9 @@ import ./src/geometry { bounding_box, is_in_any, is_inside, is_within }
 import ./src/habit { learn }
 import ./src/layout { Layout }
 import ./src/magnifier { magnify }
-import ./src/second_try { is_safe_in_view, is_wholly_on_image, magnified, second_try }
+import ./src/second_try {
+  has_a_sure_spot, is_safe_in_view, is_wholly_on_image, magnified, second_try,
+}
 import ./src/target
 import ./src/touch
 
@@ -64,9 +66,16 @@ pub fn Screen.resolve(self, touch: Touch, offset: Offset = Offset {}) -> Outcome
 
   claim if result is :magnify(magnifier) {
     every index in magnifier.contenders {
-      any point: Point {
+      reaches(touch, offset, @layout, index, @min_size) and any point: Point {
         is_inside(point, magnifier.region) and @layout.exposes(index, point)
       }
+    }
+  }
+
+  // It only asks about a single target if that one is destructive.
+  claim if result is :magnify(magnifier) {
+    any index in magnifier.contenders {
+      index != magnifier.contenders[0] or @layout.targets[index].kind is :destructive
     }
   }
 
@@ -101,6 +110,31 @@ pub fn Screen.retry(self, magnifier: Magnifier, touch: Touch, offset: Offset = O
   }
 
   second_try(@layout, magnifier, touch, offset, @min_size)
+}
+
+// A magnifier never asks about a target that can't be chosen in it. For each contender there's a
+// spot where a precise touch wins, whatever the offset is by then.
+pub proof fn each_contender_can_win(screen: Screen, touch: Touch, offset: Offset) {
+  claim if screen.resolve(touch, offset) is :magnify(magnifier) {
+    every index in magnifier.contenders {
+      any spot: Point {
+        every later: Offset {
+          screen.retry(magnifier, Touch { center: spot, radius: 0 }, later) is some(hit)
+            and hit.target == index
+        }
+      }
+    }
+  }
+
+  if screen.resolve(touch, offset) is :magnify(magnifier) {
+    prove every index in magnifier.contenders {
+      any spot: Point {
+        is_wholly_on_image(Touch { center: spot, radius: 0 }, screen.layout, magnifier, index)
+      }
+    } by {
+      has_a_sure_spot(screen.layout, magnifier, index)
+    }
+  }
 }
 
 // Tells a habit which target a touch turned out to mean. After a magnifier, pass the first touch

@@ -35,6 +35,13 @@ pub fn choose(layout: Layout, touch: Touch, offset: Offset, min_size: Length) ->
     }
   }
 
+  claim if result is :unsure(contenders) {
+    any contender in contenders {
+      contender.target != contenders[0].target
+        or layout.targets[contender.target].kind is :destructive
+    }
+  }
+
   if not layout.bounds.has(touch.center) { return :nothing }
   aim = aimed(touch, offset, layout.bounds)
   if enclosing_target(layout, touch) is some(target) {

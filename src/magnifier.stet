@@ -81,6 +81,22 @@ pub fn magnify(
     }
   }
 
+  claim if result is some(magnifier) {
+    every contender in contenders {
+      magnifier.contenders.has(contender.target) and is_inside(contender.point, magnifier.region)
+    }
+  }
+
+  // It only gives up if it has to.
+  claim every area: Rect {
+    if not contenders.is_empty()
+        and (every contender in contenders { is_inside(contender.point, area) })
+        and area.right - area.left <= (bounds.right - bounds.left) / 2
+        and area.bottom - area.top <= (bounds.bottom - bounds.top) / 2 {
+      result is not none
+    }
+  }
+
   thinnest = try contenders.map(contender => contender.thickness).min()
   needed = bounding_box(contenders.map(contender => cell_at(contender.point, bounds)))
   prove is_inside(contenders[0].point, needed) and is_within(needed, bounds)
@@ -109,6 +125,8 @@ fn zoom_for(
   min_size: Length,
 ) -> Zoom {
   proved require not needed.is_empty()
+  claim result == 2
+    or (needed.width() <= bounds.width() / result and needed.height() <= bounds.height() / result)
 
   wanted = max(min_size, 2 * radius + 1).ceil_div(thinnest)
   room_across = bounds.width() / (needed.width() + 2 * radius)

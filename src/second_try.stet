@@ -136,3 +136,34 @@ pub spec fn is_wholly_on_image(
       }
     }
 }
+
+// If the region has an exposed point of a target, a precise touch can be wholly on its image.
+pub proof fn has_a_sure_spot(layout: Layout, magnifier: Magnifier, index: Int) {
+  require any point: Point {
+    is_inside(point, magnifier.region) and layout.exposes(index, point)
+  }
+
+  require layout.targets[index].kind is not :inert
+  claim any spot: Point {
+    is_wholly_on_image(Touch { center: spot, radius: 0 }, layout, magnifier, index)
+  }
+
+  prove every point: Point {
+    if is_inside(point, magnifier.region) and layout.exposes(index, point) {
+      is_wholly_on_image(
+        Touch { center: spot_of(point, magnifier), radius: 0 },
+        layout,
+        magnifier,
+        index,
+      )
+    }
+  }
+}
+
+// The top left corner of a point's image.
+spec fn spot_of(point: Point, magnifier: Magnifier) -> Point {
+  claim if is_inside(point, magnifier.region) { magnifier.to_screen(result) == point }
+
+  image = magnifier.to_view(Rect { left: point.x, top: point.y, right: point.x, bottom: point.y })
+  Point { x: image.left, y: image.top }
+}
