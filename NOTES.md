@@ -1,6 +1,7 @@
 # Notes
 
 ## Open questions about the spec
+- **Must the same finger be able to win every contender in a magnifier?** Taken as no, where safety is in the way. A destructive target that shows only a sliver about one unit thick can stay a graze or a close call even at 8 times, so a full fingertip misses it. A smaller touch chooses it.
 - **Does "wholly inside one target" mean its bounds or its exposed part?** Taken as the exposed part. A finger on a small button is also inside the bounds of the card behind it, and the card mustn't win for that.
 - **What does a destructive target need, if enlargement isn't enough?** Taken as real contact: the finger has to touch an exposed part of it, before any offset is allowed for.
 - **Who knows the habitual offset?** The spec doesn't say, so the caller may pass one in, or have the package learn it.
@@ -25,6 +26,7 @@
 - A graze doesn't reach a target from an inert one that's in front of it.
 - If the best candidate is destructive and is only grazed, or is reached only by its margin or the offset, the answer is a magnifier, even with no rival.
 - A rival is another target with at least 70% of the best score.
-- The zoom is a whole number from 2 to 8. If the contenders span more than half of the screen's width or height, as under a palm, the touch misses.
+- The zoom is a whole number from 2 to 8. Where there's room, it makes the thinnest contender as thick as `min_size` and the finger. Thickness is that of the thickest exposed part within a finger's radius of the corrected point, so the rim of a covered target counts as thin.
+- If the contenders' corrected points span more than half of the screen's width or height, as under a palm, the touch misses.
 - A second try that's centered outside the view misses. In a close call the best score wins, and the earlier target wins a tie, but if that target is destructive it's a miss.
 - A habit learns only along an axis where what's exposed of the target is at most `min_size`, and only from a touch within `min_size` of its middle on that axis. It ignores a touch that's further than that from the target. Recent touches count for more.

@@ -16,7 +16,7 @@ pub type Positive = Int where it >= 1
 pub data Candidate {
   target: Size,
   point: Point,         // This is the exposed point that's closest to the aim.
-  thickness: Positive,  // This is the shorter side of what's exposed.
+  thickness: Positive,  // This is how thick the target is around that point.
   score: F64,
   is_pressed: Bool,  // The finger really touches it, and its aim does more than graze it.
 }
@@ -61,7 +61,7 @@ pub fn candidates(layout: Layout, touch: Touch, aim: Touch, min_size: Length) ->
     found.push(Candidate {
       target: patch.owner,
       point,
-      thickness: min(extent.width(), extent.height()),
+      thickness: thickness_at(Touch { ..aim, center: point }, patch.parts),
       score: (if is_enlarged { max(covered, solid_coverage) } else { covered })
         * closeness(point, aim),
       is_pressed: is_touched and covered >= solid_coverage,
@@ -79,6 +79,17 @@ fn is_on_panel_over(point: Point, layout: Layout, target: Size) -> Bool {
 
   other = layout.target_at(point) else return false
   layout.targets[other].kind is :inert and is_in_front(layout.targets, other, target)
+}
+
+// Returns the shorter side of the thickest part that's under the finger. Their bounding box would
+// make the thin rim of a covered target seem thick, and it wouldn't be magnified enough to press.
+fn thickness_at(touch: Touch, parts: [Rect]) -> Positive {
+  var thickest: Positive = 1
+  for part in parts {
+    if touch.overlaps(part) { thickest = max(thickest, min(part.width(), part.height())) }
+  }
+
+  thickest
 }
 
 // The pressure on the parts, as a share of the most that something of their size could get. Plain
