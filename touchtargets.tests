@@ -95,6 +95,23 @@ test "the better target wins a close second try, unless it's destructive" {
   expect screen.retry(magnifier, Touch(90, 145, 20))?.target == 1
 }
 
+test "the earlier target wins a tied second try, unless it's destructive" {
+  upper = Target { boxes: [Rect(0, 100, 200, 18)] }
+  lower = Target { boxes: [Rect(0, 119, 200, 18)] }
+  (first, second) = each((upper, lower), (lower, upper))
+  screen = Screen(phone, [first, second])
+  :magnify(magnifier) = screen.resolve(Touch(50, 118, 20)) else panic("the touch is between them")
+  gap = magnifier.to_view(Rect(50, 118, 1, 1))
+  expect gap.height() == 3 and magnifier.contenders == [0, 1]
+  tie = Touch(gap.left, gap.top + 1, 20)
+  expect screen.retry(magnifier, tie)?.target == 0
+  expect Screen(phone, [first, Target { ..second, kind: :destructive }])
+      .retry(magnifier, tie)?.target
+    == 0
+  expect Screen(phone, [Target { ..first, kind: :destructive }, second]).retry(magnifier, tie)
+    is none
+}
+
 test "a target that was covered since the magnifier opened doesn't win" {
   magnifier = magnifier_on(Screen(phone, links()))
   later = Screen(phone, links() + [Target { boxes: [phone], kind: :inert }])

@@ -108,6 +108,14 @@ fn front_runners(all: [Candidate]) -> List<Candidate> {
     any candidate in all { identical(candidate, runner) }
   }
 
+  // NOTES.md gives the share, which is written out here so that a slip in the constant shows.
+  claim every at in 1..result.size { result[at].score >= 0.7 * result[0].score }
+  claim every candidate in all {
+    if candidate.score >= 0.7 * result[0].score {
+      any runner in result { identical(candidate, runner) }
+    }
+  }
+
   ranked = all.sorted_by(candidate => -candidate.score)
   best = ranked.first() else return []
   [best] + ranked[1..].filter(candidate => candidate.score >= rival_share * best.score)

@@ -60,6 +60,12 @@ test "a destructive target needs more than a graze or an offset" {
   expect choice(targets, Touch(85, 125, 10), Offset { x: -30 }).contenders() == [0]
 }
 
+test "a graze is less than a quarter of the pressure" {
+  targets = [box(150, 0, 250, 400, :destructive)]
+  expect choice(targets, Touch(121, 200, 100)) == sure(0, 150, 200)  // It gets 25.7%.
+  expect choice(targets, Touch(120, 200, 100)).contenders() == [0]   // It gets 24.96%.
+}
+
 test "a small target is chosen from its margin, with no contact" {
   expect choice([box(100, 100, 10, 10)], Touch(85, 105, 3)) == sure(0, 100, 105)
 }
@@ -73,6 +79,17 @@ test "where margins overlap the nearer target wins, and halfway neither does" {
   expect choice(targets, Touch(113, 105, 2)) == sure(0, 109, 105)
   expect choice(targets, Touch(121, 105, 2)) == sure(1, 125, 105)
   expect choice(targets, Touch(117, 105, 2)).contenders() == [0, 1]
+}
+
+// A touch of radius 0 in the margins of two dots. A dot's score goes as 1 / (2 * distance + 1).
+fn between_dots(to_left: Int, to_right: Int) -> Choice {
+  choice([box(100 - to_left, 100, 1, 1), box(100 + to_right, 100, 1, 1)], Touch(100, 100, 0))
+}
+
+test "a rival has at least 70% of the best score" {
+  expect between_dots(9, 13).contenders() == [0, 1]  // 19 / 27 is 70.4%.
+  expect between_dots(13, 9).contenders() == [1, 0]
+  expect between_dots(11, 16) == sure(0, 89, 100)  // 23 / 33 is 69.7%.
 }
 
 test "a margin beats a graze of a large neighbor, but not a press" {

@@ -1,5 +1,5 @@
 // Finds the targets that a touch may have meant, and gives each a score. No safety rule depends on
-// a score, so the numbers here can be tuned freely.
+// a score, so the numbers here can be tuned, along with NOTES.md and the tests that pin them.
 
 import ./enlarge { is_enlarged_to, is_free, is_in_margin, is_near }
 import ./geometry { Length, Point, Rect, bounding_box, is_in_any, nearest_in }
