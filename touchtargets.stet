@@ -7,13 +7,13 @@ pub module
 
 must not panic
 
-import ./src/choice { choose, is_safe, is_wholly_on, reaches, reaches_only }
+import ./src/choice { choose, is_fair, is_safe, is_wholly_on, reaches, reaches_only }
 import ./src/geometry { bounding_box, is_in_any, is_inside, is_within }
 import ./src/habit { learn }
 import ./src/layout { Layout }
 import ./src/magnifier { magnify }
 import ./src/second_try {
-  has_a_sure_spot, is_safe_in_view, is_wholly_on_image, magnified, second_try,
+  has_a_sure_spot, is_fair_in_view, is_safe_in_view, is_wholly_on_image, magnified, second_try,
 }
 import ./src/target
 import ./src/touch
@@ -53,7 +53,7 @@ pub fn Screen.resolve(self, touch: Touch, offset: Offset = Offset {}) -> Outcome
     if is_wholly_on(touch, @layout, index) { result is :hit(hit) and hit.target == index }
   }
 
-  claim if result is :hit(hit) { reaches(touch, offset, @layout, hit.target, @min_size) }
+  claim if result is :hit(hit) { is_fair(hit, touch, offset, @layout, @min_size) }
   claim every index in 0..@layout.targets.size {
     if reaches_only(touch, offset, @layout, index, @min_size) {
       result is :hit(hit) and hit.target == index
@@ -102,7 +102,10 @@ pub fn Screen.retry(self, magnifier: Magnifier, touch: Touch, offset: Offset = O
   }
 
   spec image = magnified(@layout, magnifier)
-  claim if result is some(hit) { reaches(touch, offset, image, hit.target, @min_size) }
+  claim if result is some(hit) {
+    is_fair_in_view(hit, touch, offset, image, magnifier, @min_size)
+  }
+
   claim every index in 0..@layout.targets.size {
     if reaches_only(touch, offset, image, index, @min_size) {
       result is some(hit) and hit.target == index

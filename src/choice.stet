@@ -2,7 +2,9 @@
 
 import ./geometry { Length, Point, Rect, is_in_any, is_inside, nearest_in, subtract }
 import ./layout { Layout }
-import ./scoring { Candidate, candidates, is_behind_panel, is_in_reach, is_sound, is_touching }
+import ./scoring {
+  Candidate, candidates, is_behind_panel, is_corrected, is_in_reach, is_sound, is_touching,
+}
 import ./touch { Offset, Touch, aim_of, aimed, is_in_contact, overlaps_any }
 
 // A candidate can't be told apart from the best one if it has this share of its score.
@@ -24,9 +26,17 @@ pub fn choose(layout: Layout, touch: Touch, offset: Offset, min_size: Length) ->
     if is_wholly_on(touch, layout, index) { result is :sure(hit) and hit.target == index }
   }
 
-  claim if result is :sure(hit) { reaches(touch, offset, layout, hit.target, min_size) }
+  claim if result is :sure(hit) { is_fair(hit, touch, offset, layout, min_size) }
   claim if result is :unsure(contenders) {
-    every contender in contenders { reaches(touch, offset, layout, contender.target, min_size) }
+    every contender in contenders {
+      is_fair(
+        Hit { target: contender.target, point: contender.point },
+        touch,
+        offset,
+        layout,
+        min_size,
+      )
+    }
   }
 
   claim every index in 0..layout.targets.size {
@@ -141,6 +151,12 @@ pub spec fn is_wholly_on(touch: Touch, layout: Layout, index: Int) -> Bool {
         layout.exposes(index, point)
       }
     }
+}
+
+// Whether the target is in reach, and the point is as close to the aim as its box allows.
+pub spec fn is_fair(hit: Hit, touch: Touch, offset: Offset, layout: Layout, min_size: Int) -> Bool {
+  reaches(touch, offset, layout, hit.target, min_size)
+    and is_corrected(hit.point, aim_of(touch, offset, layout.bounds).center, layout, hit.target)
 }
 
 // Whether the touch is centered on the screen, and has the target in reach.

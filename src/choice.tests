@@ -53,6 +53,13 @@ test "the two lines of a wrapped link aren't rivals" {
   expect choice([link], Touch(50, 118, 20)) == sure(0, 50, 118)
 }
 
+test "a wrapped link's point is in the line that scored best, unless the touch is wholly on it" {
+  link = Target { boxes: [Rect(0, 100, 200, 18), Rect(0, 130, 200, 18)] }
+  expect choice([link], Touch(50, 122, 20)) == sure(0, 50, 117)
+  expect choice([link], Touch(50, 126, 20)) == sure(0, 50, 130)
+  expect choice([link], Touch(50, 109, 5), Offset { y: -18 }) == sure(0, 50, 130)
+}
+
 test "a destructive target needs more than a graze or an offset" {
   targets = [box(100, 100, 50, 50, :destructive)]
   expect choice(targets, Touch(101, 125, 10)) == sure(0, 101, 125)

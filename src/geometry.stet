@@ -51,6 +51,9 @@ pub fn Rect.nearest(self, point: Point) -> Point {
   require not @is_empty()
   claim is_inside(result, self)
   claim if is_inside(point, self) { result == point }
+  claim every other: Point {
+    if is_inside(other, self) { is_as_close(result, other, point) }
+  }
 
   Point { x: point.x.clamp(@left, @right - 1), y: point.y.clamp(@top, @bottom - 1) }
 }
@@ -69,11 +72,15 @@ pub fn grown(rect: Rect, across: Length, down: Length, limit: Rect) -> Rect {
 pub fn nearest_in(parts: [Rect], to: Point) -> Point? {
   claim if result is some(point) { is_in_any(point, parts) }
   claim every point: Point {
-    if is_in_any(point, parts) { result is not none }
+    if is_in_any(point, parts) { result is some(nearest) and is_as_close(nearest, point, to) }
   }
 
   var best: Point? = none
-  for part in parts {
+  for at, part in parts {
+    invariant every point: Point {
+      if is_in_any(point, parts[..at]) { best is some(nearest) and is_as_close(nearest, point, to) }
+    }
+
     if part.is_empty() { continue }
     point = part.nearest(to)
     if best is some(other) and other.squared_distance(to) <= point.squared_distance(to) { continue }
@@ -160,4 +167,9 @@ pub spec fn is_in_any(point: Point, rects: [Rect]) -> Bool {
 
 pub spec fn has_none_empty(rects: [Rect]) -> Bool {
   every rect in rects { rect.left < rect.right and rect.top < rect.bottom }
+}
+
+pub spec fn is_as_close(a: Point, b: Point, to: Point) -> Bool {
+  (a.x - to.x) * (a.x - to.x) + (a.y - to.y) * (a.y - to.y)
+    <= (b.x - to.x) * (b.x - to.x) + (b.y - to.y) * (b.y - to.y)
 }

@@ -2,7 +2,9 @@
 // a score, so the numbers here can be tuned, along with NOTES.md and the tests that pin them.
 
 import ./enlarge { is_enlarged_to, is_free, is_in_margin, is_near }
-import ./geometry { Length, Point, Rect, bounding_box, is_in_any, nearest_in }
+import ./geometry {
+  Length, Point, Rect, bounding_box, is_as_close, is_in_any, is_inside, nearest_in,
+}
 import ./layout { Layout, Patch, is_in_front, is_patch_of }
 import ./target { is_over }
 import ./touch { Touch, half_width, is_in_contact, most_pressure_on, overlaps_any, pressure_on }
@@ -26,6 +28,10 @@ pub data Candidate {
 pub fn candidates(layout: Layout, touch: Touch, aim: Touch, min_size: Length) -> List<Candidate> {
   claim every candidate in result { is_sound(candidate, layout, touch) }
   claim every candidate in result { is_in_reach(touch, aim, layout, candidate.target, min_size) }
+  claim every candidate in result {
+    is_corrected(candidate.point, aim.center, layout, candidate.target)
+  }
+
   claim every index in 0..layout.targets.size {
     if is_in_reach(touch, aim, layout, index, min_size)
         and not is_behind_panel(aim.center, layout, index) {
@@ -110,6 +116,16 @@ pub spec fn is_sound(candidate: Candidate, layout: Layout, touch: Touch) -> Bool
   layout.exposes(candidate.target, candidate.point)
     and layout.targets[candidate.target].kind is not :inert
     and if candidate.is_pressed { is_touching(touch, layout, candidate.target) }
+}
+
+// Whether the point is in one of the target's boxes, and nothing exposed of that box is closer to
+// the aim.
+pub spec fn is_corrected(point: Point, aim: Point, layout: Layout, index: Int) -> Bool {
+  0 <= index < layout.targets.size and any box in layout.targets[index].boxes {
+    is_inside(point, box) and every other: Point {
+      if is_inside(other, box) and layout.exposes(index, other) { is_as_close(point, other, aim) }
+    }
+  }
 }
 
 // Whether some exposed point of the target is under the finger.

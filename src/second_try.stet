@@ -1,7 +1,7 @@
 // Decides a touch on a magnifier. What the view shows is laid out as a screen of its own, so the
 // finger, the offset and the minimum size all keep their real sizes.
 
-import ./choice { Hit, choose, is_safe, is_wholly_on, reaches, reaches_only }
+import ./choice { Hit, choose, is_fair, is_safe, is_wholly_on, reaches_only }
 import ./geometry { Length, Point, Rect, is_in_any, is_inside }
 import ./layout { Layout, window_of }
 import ./magnifier { Magnifier }
@@ -24,7 +24,10 @@ pub fn second_try(
   }
 
   spec image = magnified(layout, magnifier)
-  claim if result is some(hit) { reaches(touch, offset, image, hit.target, min_size) }
+  claim if result is some(hit) {
+    is_fair_in_view(hit, touch, offset, image, magnifier, min_size)
+  }
+
   claim every index in 0..layout.targets.size {
     if reaches_only(touch, offset, image, index, min_size) {
       result is some(hit) and hit.target == index
@@ -42,7 +45,7 @@ fn final_choice(layout: Layout, touch: Touch, offset: Offset, min_size: Length) 
     if is_wholly_on(touch, layout, index) { result is some(hit) and hit.target == index }
   }
 
-  claim if result is some(hit) { reaches(touch, offset, layout, hit.target, min_size) }
+  claim if result is some(hit) { is_fair(hit, touch, offset, layout, min_size) }
   claim every index in 0..layout.targets.size {
     if reaches_only(touch, offset, layout, index, min_size) {
       result is some(hit) and hit.target == index
@@ -117,6 +120,21 @@ pub spec fn is_safe_in_view(hit: Hit, layout: Layout, magnifier: Magnifier, touc
       }
       :inert => false
     }
+}
+
+// Whether the hit is shown at a spot that would be a fair hit on the magnified image.
+pub spec fn is_fair_in_view(
+  hit: Hit,
+  touch: Touch,
+  offset: Offset,
+  image: Layout,
+  magnifier: Magnifier,
+  min_size: Int,
+) -> Bool {
+  any spot: Point {
+    magnifier.to_screen(spot) == hit.point
+      and is_fair(Hit { ..hit, point: spot }, touch, offset, image, min_size)
+  }
 }
 
 // Whether the touch is centered in the view, and all of its contact with the view is on the
