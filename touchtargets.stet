@@ -8,10 +8,11 @@ pub module
 must not panic
 
 import ./src/choice { choose, is_fair, is_safe, is_wholly_on, reaches, reaches_only }
-import ./src/geometry { bounding_box, is_in_any, is_inside, is_within }
-import ./src/habit { learn }
+import ./src/geometry { is_in_any, is_inside, is_within }
+import ./src/habit { is_modest, learn }
 import ./src/layout { Layout }
 import ./src/magnifier { magnify }
+import ./src/scoring { is_touching }
 import ./src/second_try {
   has_a_sure_spot, is_fair_in_view, is_safe_in_view, is_wholly_on_image, magnified, second_try,
 }
@@ -143,7 +144,21 @@ pub proof fn each_contender_can_win(screen: Screen, touch: Touch, offset: Offset
 // Tells a habit which target a touch turned out to mean. After a magnifier, pass the first touch
 // with the target that the second try chose.
 pub fn Screen.learn(self, edit habit: Habit, touch: Touch, target: Size) {
-  learn(edit habit, touch, bounding_box(@layout.exposed_parts(target)), @min_size)
+  claim if not is_touching(Touch { ..touch, radius: @min_size }, @layout, target) {
+    habit.offset() == (old habit).offset()
+  }
+
+  claim every a: Point, b: Point {
+    if @layout.exposes(target, a) and @layout.exposes(target, b) {
+      (if a.x - b.x >= @min_size { habit.offset().x == (old habit).offset().x })
+        and (if a.y - b.y >= @min_size { habit.offset().y == (old habit).offset().y })
+    }
+  }
+
+  claim is_modest(habit.offset().x, (old habit).offset().x, @min_size)
+  claim is_modest(habit.offset().y, (old habit).offset().y, @min_size)
+
+  learn(edit habit, touch, @layout.exposed_parts(target), @min_size)
 }
 
 // Returns the parts of a target that can be seen, as for a highlight. They overlap only where its

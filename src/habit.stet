@@ -1,7 +1,7 @@
 // Learns a person's habitual offset from where their touches land on small targets.
 
-import ./geometry { Coordinate, Length, Rect }
-import ./touch { Offset, Touch }
+import ./geometry { Coordinate, Length, Rect, bounding_box }
+import ./touch { Offset, Touch, overlaps_any }
 
 // The mean is kept in 256ths of a unit, so that small corrections aren't rounded away.
 const scale = 256
@@ -29,11 +29,12 @@ pub fn Habit.new(start: Offset = Offset {}) -> Habit {
 
 pub fn Habit.offset(self) -> Offset { Offset { x: @across.rounded(), y: @down.rounded() } }
 
-// Takes it that the touch was aimed at the middle of the extent. That's only likely along an axis
-// where the extent is small, since a person may aim anywhere along a wide link.
-pub fn learn(edit habit: Habit, touch: Touch, extent: Rect, min_size: Length) {
+// Takes it that the touch was aimed at the middle of the parts. That's only likely along an axis
+// where their extent is small, since a person may aim anywhere along a wide link.
+pub fn learn(edit habit: Habit, touch: Touch, parts: [Rect], min_size: Length) {
   // A touch that's this far out was meant for something else.
-  if not Touch { ..touch, radius: min_size }.overlaps(extent) { return }
+  if not overlaps_any(Touch { ..touch, radius: min_size }, parts) { return }
+  extent = bounding_box(parts)
   if slip_along(touch.center.x, extent.left, extent.right, min_size) is some(slip) {
     habit.across.add(slip)
   }
@@ -59,3 +60,8 @@ fn Drift.add(edit self, slip: Scaled) {
 }
 
 fn Drift.rounded(self) -> Coordinate { (@mean + scale / 2).floor_div(scale) }
+
+// No run of touches can teach an offset of more than `min_size`, or add to one that started so.
+pub spec fn is_modest(after: Int, before: Int, min_size: Int) -> Bool {
+  min(before, -min_size) <= after <= max(before, min_size)
+}

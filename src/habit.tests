@@ -2,7 +2,7 @@ const icon = Rect(90, 90, 21, 21)
 
 fn after(touches: Int, touch: Touch, extent: Rect, start: Offset = Offset {}) -> Offset {
   var habit = Habit(start)
-  for _ in 0..touches { learn(edit habit, touch, extent, 44) }
+  for _ in 0..touches { learn(edit habit, touch, [extent], 44) }
   habit.offset()
 }
 
@@ -13,8 +13,8 @@ test "one touch moves the offset a little, and many move it all the way" {
 
 test "a settled habit follows a change of grip" {
   var habit = Habit()
-  for _ in 0..1000 { learn(edit habit, Touch(106, 100, 20), icon, 44) }
-  for _ in 0..120 { learn(edit habit, Touch(94, 100, 20), icon, 44) }
+  for _ in 0..1000 { learn(edit habit, Touch(106, 100, 20), [icon], 44) }
+  for _ in 0..120 { learn(edit habit, Touch(94, 100, 20), [icon], 44) }
   expect habit.offset() == Offset { x: -6 }
 }
 
@@ -27,4 +27,18 @@ test "a wide link teaches only the vertical offset, and a large card teaches not
 test "a distant touch teaches nothing, and nor does a hidden target" {
   expect after(100, Touch(108, 300, 20), icon) == Offset {}
   expect after(100, Touch(108, 108, 20), Rect(100, 100, 0, 0)) == Offset {}
+}
+
+test "a touch that's far from each part teaches nothing, even if it's between them" {
+  var habit = Habit()
+  learn(edit habit, Touch(200, 117, 20), [Rect(0, 100, 10, 18), Rect(390, 100, 10, 18)], 44)
+  expect habit.offset() == Offset {}
+}
+
+test "a touch teaches if it's within min_size of the middle, and of the target" {
+  expect after(1, Touch(144, 100, 20), icon) == Offset { x: 11 }
+  expect after(1, Touch(56, 100, 20), icon) == Offset { x: -11 }
+  expect after(1, Touch(each(55, 145), 108, 20), icon) == Offset { y: 2 }
+  expect after(1, Touch(154, 108, 0), icon) == Offset { y: 2 }
+  expect after(1, Touch(155, 108, 99), icon) == Offset {}
 }
