@@ -28,6 +28,13 @@ test "a palm across distant targets misses" {
   expect Screen(phone, corners).resolve(Touch(200, 400, 600)) == :miss
 }
 
+test "a finger that's wider than min_size gets more zoom, and more room around the contenders" {
+  (radius, zoom) = each((26, 3), (27, 4))  // A link is 18 high, and the fingers are 53 and 55.
+  :magnify(magnifier) =
+    Screen(phone, links(), 10).resolve(Touch(50, 118, radius)) else panic("a tie")
+  expect magnifier.zoom == zoom and magnifier.region.width() == 2 * radius + 1
+}
+
 // Each is the way from the middle of a screen to one of its edges.
 const directions = [(-1, 0), (1, 0), (0, -1), (0, 1)]
 

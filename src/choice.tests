@@ -77,6 +77,12 @@ test "a small target is chosen from its margin, with no contact" {
   expect choice([box(100, 100, 10, 10)], Touch(85, 105, 3)) == sure(0, 100, 105)
 }
 
+test "it's the aim that has to be in a margin" {
+  targets = [box(100, 100, 10, 10)]
+  expect choice(targets, Touch(70, 105, 3), Offset { x: -15 }) == sure(0, 100, 105)
+  expect choice(targets, Touch(85, 105, 3), Offset { x: 15 }) == :nothing
+}
+
 test "a destructive target isn't chosen from its margin" {
   expect choice([box(100, 100, 10, 10, :destructive)], Touch(85, 105, 3)).contenders() == [0]
 }

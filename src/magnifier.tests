@@ -22,6 +22,7 @@ test "the zoom is from 2 to 8, and leaves a finger's room around the contenders"
   expect magnify([contender(0, 200, 400, 300)], phone, 20, 44)?.zoom == 2
   expect magnify([contender(0, 200, 400, 1)], phone, 20, 44)?.zoom == 8
   expect magnify([contender(0, 200, 400, 1)], phone, 45, 44)?.zoom == 4
+  expect magnify([contender(0, 400, 200, 1)], Rect(0, 0, 800, 400), 45, 44)?.zoom == 4
 }
 
 test "a target with two boxes in doubt is listed once" {
