@@ -23,6 +23,8 @@ pub fn is_in_margin(point: Point, layout: Layout, patch: Patch, min_size: Length
   across = growth(extent.width(), min_size)
   down = growth(extent.height(), min_size)
   window = window_of(layout.targets[patch.owner], layout.bounds)
+
+  // `extent` is the smallest rectangle that holds what's exposed, so it grows the furthest.
   prove every part in patch.parts {
     is_in_any(part.nearest(point), patch.parts)
       and is_in_any(Point { x: part.left, y: part.top }, patch.parts)

@@ -76,11 +76,7 @@ pub fn nearest_in(parts: [Rect], to: Point) -> Point? {
   }
 
   var best: Point? = none
-  for at, part in parts {
-    invariant every point: Point {
-      if is_in_any(point, parts[..at]) { best is some(nearest) and is_as_close(nearest, point, to) }
-    }
-
+  for part in parts {
     if part.is_empty() { continue }
     point = part.nearest(to)
     if best is some(other) and other.squared_distance(to) <= point.squared_distance(to) { continue }

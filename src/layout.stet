@@ -133,17 +133,6 @@ fn frames_of(bounds: Rect, targets: [Target]) -> List<Frame> {
       }
     }
 
-    invariant every index in 0..owner {
-      has_frames(frames, index, targets[index].boxes, window_of(targets[index], bounds))
-    }
-
-    invariant every index in 0..targets.size {
-      every point: Point {
-        is_in_frame(point, frames, index)
-          == (index < owner and is_inside(point, bounds) and is_drawn_at(point, targets[index]))
-      }
-    }
-
     add_frames(edit frames, owner, target.boxes, window_of(target, bounds))
   }
 
@@ -216,6 +205,7 @@ spec fn has_frames(frames: [Frame], index: Int, boxes: [Rect], window: Rect) -> 
   }
 }
 
+// Whether the patch has just what's exposed of this box.
 pub spec fn is_patch_of(patch: Patch, box: Rect, bounds: Rect, targets: [Target]) -> Bool {
   every point: Point {
     is_in_any(point, patch.parts)

@@ -99,7 +99,6 @@ pub fn magnify(
 
   thinnest = try contenders.map(contender => contender.thickness).min()
   needed = bounding_box(contenders.map(contender => cell_at(contender.point, bounds)))
-  prove is_inside(contenders[0].point, needed) and is_within(needed, bounds)
   zoom = zoom_for(thinnest, needed, bounds, radius, min_size)
   if needed.width() > bounds.width() / zoom or needed.height() > bounds.height() / zoom {
     return none

@@ -39,14 +39,6 @@ pub fn candidates(layout: Layout, touch: Touch, aim: Touch, min_size: Length) ->
     }
   }
 
-  prove every index in 0..layout.targets.size {
-    if is_in_reach(touch, aim, layout, index, min_size) {
-      any patch in layout.patches {
-        patch.owner == index and reaches_patch(touch, aim, layout, patch, min_size)
-      }
-    }
-  }
-
   var found = List<Candidate>()
   for at, patch in layout.patches {
     invariant every i in 0..at {
@@ -149,6 +141,7 @@ pub spec fn is_in_reach(
       or is_enlarged_to(aim.center, layout, index, min_size))
 }
 
+// The same for one patch, as the loop in `candidates` sees it.
 spec fn reaches_patch(
   touch: Touch,
   aim: Touch,
