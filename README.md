@@ -51,16 +51,35 @@ A touch that's wholly on one target chooses it. Otherwise each target in reach i
 With 1,000 targets showing, a Screen takes about 3 ms to make, and a touch about 0.02 ms. Making one grows as the square of what's showing, to about half a second for 10,000. Targets that are off the screen add little (test/crowded.stet).
 
 ## What's proved
-These hold for every screen, touch and offset.
+These hold for every screen, touch, offset and `min_size`.
+
+**A first try**
 - A hit's point is in an exposed part of its target: inside one of its boxes, its clip and the screen, and under nothing else. So a covered target never wins. Nor does an inert one.
-- A touch that's wholly on the exposed parts of one target, which isn't inert, chooses that target.
+- A touch that's wholly on the exposed parts of one target, which isn't inert, chooses that target. Contact that hangs off the screen doesn't count against it, but a touch that's centered off the screen misses.
 - A destructive target is chosen only if the finger itself, with no offset or enlargement, is on some exposed part of it.
-- Those three hold for a second try too, where the finger is on the target's magnified image. Its point is also within the magnified region.
-- A magnifier's region and view are on the screen, and the view is exactly the region's size times the zoom. It lists at least one contender, and the region has an exposed point of each.
+- A target is chosen only if it's in reach: the finger touches it, with or without the offset, or the aim is in the margin that your `min_size` gives it in free space.
+- If an ordinary target is the only one in reach, it's chosen, unless the aim is on an inert target in front of it.
+- A hit's point is as close to the aim as any exposed point of a box that it's in.
+
+**A second try**
+- All of those hold, with the view for the screen and each target's magnified image for the target. The hit's point is the one that's shown at the chosen spot, so it's within the magnified region.
+
+**A magnifier**
+- Its region and view are on the screen, and the view is exactly the region's size times the zoom.
+- It lists at least two targets, or else a destructive one. Each was in reach, none is inert, and the region has an exposed point of each.
+- While the screen stays the same, each contender has a spot where a second try of radius 0 wins it. That a wider finger can is only tested.
+
+**The rest**
+- A habit's offset doesn't change along an axis where what's exposed of the target spans more than `min_size`, or at all for a touch that's further than that from the target. Learning never takes it further than `min_size` from 0, or further out if it started beyond that.
 - `exposed_parts` returns all that's exposed of a target, and nothing else.
 - No call panics, if its numbers are in range and each `Rect(…)` ends in range too.
 
 ## What's only tested
-Which target wins when the finger isn't wholly on one: the scores, the enlargement, the offset and when to magnify. So are the choice of zoom and learning a habit.
+- The scores, and so which of several targets in reach wins, which of its boxes gets the point, and what counts as a graze.
+- When a touch gets a magnifier, and who wins a close second try. Two steps of that are proved by themselves: the one that picks rivals keeps just those with 70% of the leader's score, and the one that places a magnifier keeps every contender, and doesn't give up if their points fit in half the screen.
+- The choice of zoom, and how much shows around the contenders.
+- That a habit does learn, and how fast.
 
-tests/person.tests tries them together, with a simulated shaky finger that lands off center. On tightly packed links it gets the one that it meant over 95% of the time, where a plain hit test gets under 75%. On small icons that's over 98%, against under 50%. The scores haven't been tuned on real people.
+tests/contenders.tests piles up random targets, and tries to win each contender with the finger and the offset that opened the magnifier. It has to win them all, apart from destructive targets that show a sliver one unit thick, which can need a smaller touch (see NOTES.md).
+
+tests/person.tests tries the scores and the habit together, with a simulated shaky finger that lands off center. On tightly packed links it gets the one that it meant over 95% of the time, where a plain hit test gets under 75%. On small icons that's over 98%, against under 50%. The scores haven't been tuned on real people.
