@@ -134,6 +134,22 @@ test "a learned habit settles a touch that was in doubt" {
   expect screen.resolve(low_touch, habit.offset()) == :hit(Hit { target: 0, point: Point(50, 111) })
 }
 
+// The person lands just where they aim, first on another target and then on one of the links.
+test "taps in the middle of what shows of a target don't teach a habit" {
+  wrapped = [Target { boxes: [Rect(250, 300, 150, 18), Rect(0, 326, 90, 18)] }]
+  rim = [
+    Target { boxes: [Rect(300, 306, 44, 44)] },
+    Target { boxes: [Rect(306, 312, 80, 80)], kind: :inert },
+  ]
+
+  screen = Screen(phone, links() + each(wrapped, rim))
+  var habit = Habit()
+  for _ in 0..40 { screen.learn(edit habit, Touch(322, 308, 20), 3) }
+  expect screen.resolve(Touch(50, 108, 20), habit.offset())
+    == :hit(Hit { target: 0, point: Point(50, 108) })
+  expect habit.offset() == Offset {}
+}
+
 test "the hidden middle of a link has no margin" {
   link = Target { boxes: [Rect(0, 100, 400, 18)] }
   popup = Target { boxes: [Rect(10, 100, 380, 300)], kind: :inert }
