@@ -9,7 +9,7 @@ must not panic
 
 import ./src/choice { choose, is_fair, is_safe, is_wholly_on, reaches, reaches_only }
 import ./src/geometry { is_in_any, is_inside, is_within }
-import ./src/habit { is_modest, learn }
+import ./src/habit { is_modest, is_toward_slip, learn }
 import ./src/layout { Layout }
 import ./src/magnifier { magnify }
 import ./src/scoring { is_touching }
@@ -153,6 +153,12 @@ pub fn Screen.learn(self, edit habit: Habit, touch: Touch, target: Size) {
       (if a.x - b.x >= @min_size { habit.offset().x == (old habit).offset().x })
         and (if a.y - b.y >= @min_size { habit.offset().y == (old habit).offset().y })
     }
+  }
+
+  // The person may have aimed at any part that shows. Whichever it was, their offset only moves
+  // toward where the touch landed from its middle.
+  claim every part in @exposed_parts(target) {
+    is_toward_slip(habit.offset(), (old habit).offset(), touch, part)
   }
 
   claim is_modest(habit.offset().x, (old habit).offset().x, @min_size)

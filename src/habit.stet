@@ -65,3 +65,15 @@ fn Drift.rounded(self) -> Coordinate { (@mean + scale / 2).floor_div(scale) }
 pub spec fn is_modest(after: Int, before: Int, min_size: Int) -> Bool {
   min(before, -min_size) <= after <= max(before, min_size)
 }
+
+// Whether an offset stayed between what it was and how far a touch landed from a part's middle.
+pub spec fn is_toward_slip(after: Offset, before: Offset, touch: Touch, part: Rect) -> Bool {
+  is_toward_slip_along(after.x, before.x, touch.center.x, part.left, part.right)
+    and is_toward_slip_along(after.y, before.y, touch.center.y, part.top, part.bottom)
+}
+
+// If the stretch has two middle cells, either will do.
+spec fn is_toward_slip_along(after: Int, before: Int, touched: Int, from: Int, to: Int) -> Bool {
+  min(2 * before, 2 * touched - from - to) <= 2 * after
+    and 2 * after <= max(2 * before, 2 * touched - from - to + 2)
+}
