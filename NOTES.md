@@ -14,6 +14,7 @@
 4. I never get a destructive target that my finger didn't touch.
 5. A magnifier fits on the screen, and shows every target that it's asking me about. A precise enough touch can choose each of them.
 6. Rules 1 to 4 hold in a magnifier too, for what it shows.
+7. If I land in the middle of a part of my target that I can see, I'm not taught an offset.
 
 ## Other rules
 - The contact is every point within the radius of the center. A radius of 0 is just the center.
@@ -29,4 +30,4 @@
 - The zoom is a whole number from 2 to 8. Where there's room, it makes the thinnest contender as thick as `min_size` and the finger. Thickness is that of the thickest exposed part within a finger's radius of the corrected point, so the rim of a covered target counts as thin.
 - If the contenders' corrected points span more than half of the screen's width or height, as under a palm, the touch misses.
 - A second try treats the view as its screen: one that's centered outside misses, and contact outside is ignored. The finger, the offset and `min_size` aren't magnified. In a close call the best score wins, and the earlier target wins a tie, but if that target is destructive it's a miss.
-- A habit learns only along an axis where what's exposed of the target is at most `min_size`, and only from a touch within `min_size` of its middle on that axis. It ignores a touch that's further than that from every exposed part of the target. Recent touches count for more.
+- A habit learns only along an axis where what's exposed of the target is at most `min_size` and all its exposed parts have the same middle, and only from a touch within `min_size` of that middle. So the lines of a wrapped link teach no vertical offset, and a target with a covered corner teaches nothing. It ignores a touch that's further than that from every exposed part of the target. Recent touches count for more.

@@ -71,6 +71,7 @@ These hold for every screen, touch, offset and `min_size`.
 
 **The rest**
 - A habit's offset doesn't change along an axis where what's exposed of the target spans more than `min_size`, or at all for a touch that's further than that from the target. Learning never takes it further than `min_size` from 0, or further out if it started beyond that.
+- Learning only moves an offset toward where the touch landed from the middle of the part that was aimed at, whichever of the target's `exposed_parts` that was. So taps in the very middle of a part never teach an offset.
 - `exposed_parts` returns all that's exposed of a target, and nothing else.
 - No call panics, if its numbers are in range and each `Rect(…)` ends in range too.
 

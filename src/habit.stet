@@ -30,16 +30,19 @@ pub fn Habit.new(start: Offset = Offset {}) -> Habit {
 pub fn Habit.offset(self) -> Offset { Offset { x: @across.rounded(), y: @down.rounded() } }
 
 // Takes it that the touch was aimed at the middle of the parts. That's only likely along an axis
-// where their extent is small, since a person may aim anywhere along a wide link.
+// where their extent is small, since a person may aim anywhere along a wide link, and where they
+// all have the same middle, since a person may aim at either line of a wrapped one.
 pub fn learn(edit habit: Habit, touch: Touch, parts: [Rect], min_size: Length) {
   // A touch that's this far out was meant for something else.
   if not overlaps_any(Touch { ..touch, radius: min_size }, parts) { return }
   extent = bounding_box(parts)
-  if slip_along(touch.center.x, extent.left, extent.right, min_size) is some(slip) {
+  if parts.all(part => part.left + part.right == extent.left + extent.right)
+      and slip_along(touch.center.x, extent.left, extent.right, min_size) is some(slip) {
     habit.across.add(slip)
   }
 
-  if slip_along(touch.center.y, extent.top, extent.bottom, min_size) is some(slip) {
+  if parts.all(part => part.top + part.bottom == extent.top + extent.bottom)
+      and slip_along(touch.center.y, extent.top, extent.bottom, min_size) is some(slip) {
     habit.down.add(slip)
   }
 }

@@ -35,6 +35,17 @@ test "a touch that's far from each part teaches nothing, even if it's between th
   expect habit.offset() == Offset {}
 }
 
+test "several parts teach along an axis where they all have the same middle" {
+  (parts, offset) = each(
+    ([Rect(90, 90, 7, 21), Rect(104, 95, 7, 11)], Offset { y: 2 }),
+    ([Rect(90, 90, 21, 7), Rect(95, 104, 11, 7)], Offset { x: -1 }),
+    ([Rect(90, 97, 21, 7), Rect(97, 90, 7, 21)], Offset { x: -1, y: 2 }),
+  )
+  var habit = Habit()
+  learn(edit habit, Touch(96, 108, 20), parts, 44)
+  expect habit.offset() == offset
+}
+
 test "a touch teaches if it's within min_size of the middle, and of the target" {
   expect after(1, Touch(144, 100, 20), icon) == Offset { x: 11 }
   expect after(1, Touch(56, 100, 20), icon) == Offset { x: -11 }
