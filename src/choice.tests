@@ -73,6 +73,12 @@ test "a graze is less than a quarter of the pressure" {
   expect choice(targets, Touch(120, 200, 100)).contenders() == [0]   // It gets 24.96%.
 }
 
+test "exactly a quarter is a press, of a destructive target or from a panel" {
+  strip = box(103, 0, 2, 400, :destructive)
+  targets = [strip, box(0, 0, each(0, 103), 400, :inert)]
+  expect choice(targets, Touch(100, 200, 4)) == sure(0, 103, 200)
+}
+
 test "a small target is chosen from its margin, with no contact" {
   expect choice([box(100, 100, 10, 10)], Touch(85, 105, 3)) == sure(0, 100, 105)
 }
