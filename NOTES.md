@@ -1,7 +1,9 @@
 # Notes
 
 ## Open questions about the spec
-- **Must the same finger be able to win every contender in a magnifier?** Taken as no, where safety is in the way. A destructive target that shows only a sliver about one unit thick can stay a graze or a close call even at 8 times, so a full fingertip misses it. A smaller touch chooses it.
+- **Must the same finger be able to win every contender in a magnifier?** Taken as no, where safety is in the way. A destructive target that shows only a sliver can stay a graze or a close call in the view, so the finger misses it. On a 400-unit screen that's been seen at one unit thick for a fingertip, and at three for a thumb of radius 40, which leaves room for less zoom. A smaller touch chooses it. The alternative is to let it win whenever a second try is centered on it.
+- **Can a destructive target win at once when the finger is centered on something else?** Taken as yes, if the finger touches it and it scores clearly best. One point of contact is enough if the offset puts the aim on it. It also beats a card's 4-unit rim that the finger is centered on, since a rim is scored for the size of its bounding box. The alternative is a magnifier whenever the finger's center is on another target.
+- **Should a second try choose a destructive target that the magnifier didn't ask about?** Taken as yes, like anything else that the view shows. A large one that the view's edge cuts to a sliver counts as small, so a touch that would only graze it on the screen can choose it there. The alternative is that only contenders can win if they're destructive.
 - **Does "wholly inside one target" mean its bounds or its exposed part?** Taken as the exposed part. A finger on a small button is also inside the bounds of the card behind it, and the card mustn't win for that.
 - **What does a destructive target need, if enlargement isn't enough?** Taken as real contact: the finger has to touch an exposed part of it, before any offset is allowed for.
 - **Who knows the habitual offset?** The spec doesn't say, so the caller may pass one in, or have the package learn it.
@@ -23,7 +25,7 @@
 - Each box is enlarged by itself, and is small if the bounding box of what's exposed of it is. A short side grows equally at both ends. The margin lies only around what's exposed, and stops at the clip and the screen.
 - Free space is where nothing shows, or only an inert target that's behind the one being enlarged. Where two margins overlap, the scores decide.
 - A target is in reach if the finger touches it, with or without the offset, or if the aim is in its margin.
-- A graze is less than a quarter of the pressure that something of that size could get. An aim in a margin scores as that quarter.
+- A graze is less than a quarter of the pressure that something of that size could get. The pressure is taken at the aim, and the size is the bounding box of what's exposed of the box. An aim in a margin scores as that quarter.
 - A graze doesn't reach a target from an inert one that's in front of it.
 - If the best candidate is destructive and is only grazed, or is reached only by its margin or the offset, the answer is a magnifier, even with no rival.
 - A rival is another target with at least 70% of the best score.

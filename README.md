@@ -81,6 +81,6 @@ These hold for every screen, touch, offset and `min_size`.
 - The choice of zoom, and how much shows around the contenders.
 - That a habit does learn, and how fast.
 
-tests/contenders.tests piles up random targets, and tries to win each contender with the finger and the offset that opened the magnifier. It has to win them all, apart from destructive targets that show a sliver one unit thick, which can need a smaller touch (see NOTES.md).
+tests/contenders.tests piles up random targets, and tries to win each contender with the finger and the offset that opened the magnifier. With a radius of up to 22, it has to win them all, apart from destructive targets that show a sliver one unit thick. Those can need a smaller touch, and so can thicker slivers under a wider finger or on a smaller screen (see NOTES.md).
 
 tests/person.tests tries the scores and the habit together, with a simulated shaky finger that lands off center. On tightly packed links it gets the one that it meant over 95% of the time, where a plain hit test gets under 75%. On small icons that's over 98%, against under 50%. The scores haven't been tuned on real people.

@@ -46,6 +46,20 @@ test "a destructive rim that's one unit thick needs a smaller touch" {
   expect can_win(screen, magnifier, 0, 10, Offset {})
 }
 
+// This is the same question. A thumb leaves room for less zoom, so thicker slivers are lost to it.
+test "a destructive sliver between two others needs a smaller touch than a thumb" {
+  screen = Screen(phone, [
+    Target { boxes: [Rect(200, 100, 3, 200)], kind: :destructive },
+    Target { boxes: [Rect(198, 100, 2, 200)] },
+    Target { boxes: [Rect(203, 100, 2, 200)] },
+  ])
+
+  :magnify(magnifier) = screen.resolve(Touch(200, 200, 40)) else panic("the touch is on all three")
+  expect magnifier.contenders.has(0) and magnifier.zoom == 4
+  expect not can_win(screen, magnifier, 0, 40, Offset {})
+  expect can_win(screen, magnifier, 0, 22, Offset {})
+}
+
 // Up to a dozen targets of every kind, piled in a corner of the screen. Their edges are multiples
 // of `unit`, so nothing that shows is thinner than that.
 fn pile(edit rng: random.Rng, unit: Int) -> List<Target> {
@@ -77,7 +91,7 @@ test "on varied screens, the same finger can win each contender" {
         contenders += 1
         expect can_win(screen, magnifier, target, 0, Offset {})
         is_sliver = screen.exposed_parts(target).any(part => min(part.width(), part.height()) == 1)
-        if is_sliver and targets[target].kind is :destructive { continue }  // See the test above.
+        if is_sliver and targets[target].kind is :destructive { continue }  // See the tests above.
         expect can_win(screen, magnifier, target, touch.radius, offset)
       }
     }
