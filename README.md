@@ -48,7 +48,7 @@ A target is known by its position in your list. Coordinates are whole numbers, i
 
 A touch that's wholly on one target chooses it. Otherwise each target in reach is scored by how much of the finger's pressure it gets, for its size, and by how close it is. If a second one comes near the best score, you get a magnifier. NOTES.md has the finer rules.
 
-With 1,000 targets showing, a Screen takes about 3 ms to make, and a touch about 0.02 ms. Making one grows as the square of what's showing, to about half a second for 10,000. Targets that are off the screen add little (test/crowded.stet).
+With 1,000 targets showing, a Screen takes about 3 ms to make, and a touch about 0.02 ms. Making one grows as the square of what's showing, to about a second for 10,000. Long targets that all cross each other cost more: 500 by 500 take half a second, and 1,000 by 1,000 take six. Targets that are off the screen add little, though each second try goes through them all, which takes about 20 ms for a million (test/crowded.stet).
 
 ## What's proved
 These hold for every screen, touch, offset and `min_size`.
@@ -71,7 +71,7 @@ These hold for every screen, touch, offset and `min_size`.
 
 **The rest**
 - A habit's offset doesn't change along an axis where what's exposed of the target spans more than `min_size`, or at all for a touch that's further than that from the target. Learning never takes it further than `min_size` from 0, or further out if it started beyond that.
-- Learning only moves an offset toward where the touch landed from the middle of the part that was aimed at, whichever of the target's `exposed_parts` that was. So taps in the very middle of a part never teach an offset.
+- Learning only moves an offset toward where the touch landed from the middle of the part that was aimed at, whichever of the target's `exposed_parts` that was. So apart from rounding, taps in the middle of a part never teach an offset.
 - `exposed_parts` returns all that's exposed of a target, and nothing else.
 - No call panics, if its numbers are in range and each `Rect(…)` ends in range too.
 
