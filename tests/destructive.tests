@@ -1,6 +1,5 @@
-// How little contact can choose a destructive target. Each of these is an open question in
-// NOTES.md, so they pin what happens today.
-import touchtargets { Kind, Offset, Rect, Screen, Target, Touch }
+// What it takes to choose a destructive target.
+import touchtargets { Hit, Kind, Magnifier, Offset, Point, Rect, Screen, Target, Touch }
 
 const phone = Rect(0, 0, 400, 800)
 
@@ -8,19 +7,34 @@ fn box(left: Int, top: Int, width: Int, height: Int, kind: Kind = :ordinary) -> 
   Target { boxes: [Rect(left, top, width, height)], kind }
 }
 
-test "a large one that the view cuts to a sliver is pressed as easily as a small one" {
-  button = Rect(0, 444, 400, 100)
-  screen = Screen(phone, [
-    box(0, 382, 400, 18),
-    box(0, 400, 400, 18),
-    Target { boxes: [button], kind: :destructive },
-  ])
-
-  expect screen.resolve(Touch(200, button.bottom + 13, 20)) is :magnify(_)
+// The magnifier asks about two links. Its view also shows the top 3 units of a Delete button.
+fn links_over_delete() -> (Screen, Magnifier) {
+  delete = box(0, 444, 400, 100, :destructive)
+  screen = Screen(phone, [box(0, 382, 400, 18), box(0, 400, 400, 18), delete])
   :magnify(magnifier) = screen.resolve(Touch(200, 400, 20)) else panic("it's between the links")
-  image = magnifier.to_view(button)
-  expect image.height() == 3 and not magnifier.contenders.has(2)
-  expect screen.retry(magnifier, Touch(200, image.top - 14, 20))?.target == 2
+  strip = magnifier.to_view(delete.boxes[0])
+  expect magnifier.contenders == [1, 0] and strip.top == 532 and strip.bottom == 535
+  (screen, magnifier)
+}
+
+test "a second try that's beside one that wasn't asked about misses, wherever the aim is" {
+  (screen, magnifier) = links_over_delete()
+  (y, slip) = each((518, 0), (531, 0), (526, -7))
+  expect screen.retry(magnifier, Touch(200, y, 20), Offset { y: slip }) is none
+}
+
+test "a second try that's centered on it chooses it, as it does a link" {
+  (screen, magnifier) = links_over_delete()
+  expect screen.retry(magnifier, Touch(200, 532, 20)) == Hit { target: 2, point: Point(200, 444) }
+  expect screen.retry(magnifier, Touch(200, 427, 20)) == Hit { target: 1, point: Point(200, 409) }
+}
+
+test "a second try needn't be centered on one that was asked about" {
+  bin = box(300, 100, 16, 16, :destructive)
+  screen = Screen(phone, [bin])
+  :magnify(magnifier) = screen.resolve(Touch(308, 122, 6)) else panic("it's in the margin")
+  expect magnifier.contenders == [0] and magnifier.to_view(bin.boxes[0]).bottom == 135
+  expect screen.retry(magnifier, Touch(265, 139, 20)) == Hit { target: 0, point: Point(308, 115) }
 }
 
 test "one point of contact is enough if the offset puts the aim on it" {
