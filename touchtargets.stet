@@ -14,7 +14,8 @@ import ./src/layout { Layout }
 import ./src/magnifier { magnify }
 import ./src/scoring { is_touching }
 import ./src/second_try {
-  has_a_sure_spot, is_fair_in_view, is_safe_in_view, is_wholly_on_image, magnified, second_try,
+  has_a_sure_spot, is_fair_in_view, is_no_surprise, is_safe_in_view, is_wholly_on_image, magnified,
+  second_try,
 }
 import ./src/target
 import ./src/touch
@@ -96,6 +97,7 @@ pub fn Screen.resolve(self, touch: Touch, offset: Offset = Offset {}) -> Outcome
 pub fn Screen.retry(self, magnifier: Magnifier, touch: Touch, offset: Offset = Offset {}) -> Hit? {
   claim if not is_inside(touch.center, magnifier.view) { result is none }
   claim if result is some(hit) { is_safe_in_view(hit, @layout, magnifier, touch) }
+  claim if result is some(hit) { is_no_surprise(hit, @layout, magnifier, touch) }
   claim every index in 0..@layout.targets.size {
     if is_wholly_on_image(touch, @layout, magnifier, index) {
       result is some(hit) and hit.target == index

@@ -17,6 +17,7 @@ pub fn second_try(
 ) -> Hit? {
   claim if not is_inside(touch.center, magnifier.view) { result is none }
   claim if result is some(hit) { is_safe_in_view(hit, layout, magnifier, touch) }
+  claim if result is some(hit) { is_no_surprise(hit, layout, magnifier, touch) }
   claim every index in 0..layout.targets.size {
     if is_wholly_on_image(touch, layout, magnifier, index) {
       result is some(hit) and hit.target == index
@@ -119,6 +120,16 @@ pub spec fn is_safe_in_view(hit: Hit, layout: Layout, magnifier: Magnifier, touc
         is_shown_at(spot, layout, magnifier, hit.target) and is_in_contact(spot, touch)
       }
       :inert => false
+    }
+}
+
+// A destructive target has to be one that the magnifier asked about, or else the very one that the
+// finger is centered on.
+pub spec fn is_no_surprise(hit: Hit, layout: Layout, magnifier: Magnifier, touch: Touch) -> Bool {
+  hit.target < layout.targets.size
+    and if layout.targets[hit.target].kind is :destructive {
+      magnifier.contenders.has(hit.target)
+        or is_shown_at(touch.center, layout, magnifier, hit.target)
     }
 }
 
