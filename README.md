@@ -63,6 +63,7 @@ These hold for every screen, touch, offset and `min_size`.
 
 **A second try**
 - All of those hold, with the view for the screen and each target's magnified image for the target. The hit's point is the one that's shown at the chosen spot, so it's within the magnified region.
+- A destructive target that isn't one of the magnifier's contenders is chosen only if the finger itself, with no offset, is centered on what the view shows of it.
 
 **A magnifier**
 - Its region and view are on the screen, and the view is exactly the region's size times the zoom.

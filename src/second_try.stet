@@ -35,7 +35,16 @@ pub fn second_try(
     }
   }
 
-  hit = try final_choice(magnified(layout, magnifier), touch, offset, min_size)
+  shown = magnified(layout, magnifier)
+  hit = try final_choice(shown, touch, offset, min_size)
+
+  // The view's edge can cut a large target to a sliver that's hard to see, and easy to press.
+  if layout.targets[hit.target].kind is :destructive
+      and not magnifier.contenders.has(hit.target)
+      and shown.target_at(touch.center) != hit.target {
+    return none
+  }
+
   Hit { target: hit.target, point: magnifier.to_screen(hit.point) else never }
 }
 

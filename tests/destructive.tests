@@ -29,6 +29,21 @@ test "a second try that's centered on it chooses it, as it does a link" {
   expect screen.retry(magnifier, Touch(200, 427, 20)) == Hit { target: 1, point: Point(200, 409) }
 }
 
+test "the offset doesn't matter if the finger is centered on it" {
+  (screen, magnifier) = links_over_delete()
+  expect screen.retry(magnifier, Touch(200, 532, 20), Offset { y: 6 })?.target == 2
+}
+
+test "the next best target doesn't take its place, and an ordinary strip needs no such care" {
+  (_, magnifier) = links_over_delete()
+  others = [box(0, 382, 400, 18), box(205, 400, 195, 44)]
+  touch = Touch(200, 526, 20)
+  expect Screen(phone, others).retry(magnifier, touch)?.target == 1
+  expect Screen(phone, others + [box(0, 444, 400, 100)]).retry(magnifier, touch)?.target == 2
+  expect Screen(phone, others + [box(0, 444, 400, 100, :destructive)]).retry(magnifier, touch)
+    is none
+}
+
 test "a second try needn't be centered on one that was asked about" {
   bin = box(300, 100, 16, 16, :destructive)
   screen = Screen(phone, [bin])
