@@ -1,11 +1,13 @@
 // What it takes to choose a destructive target.
-import touchtargets { Hit, Kind, Magnifier, Offset, Point, Rect, Screen, Target, Touch }
+import touchtargets { Hit, Kind, Magnifier, Offset, Outcome, Point, Rect, Screen, Target, Touch }
 
 const phone = Rect(0, 0, 400, 800)
 
 fn box(left: Int, top: Int, width: Int, height: Int, kind: Kind = :ordinary) -> Target {
   Target { boxes: [Rect(left, top, width, height)], kind }
 }
+
+fn hit_on(target: Size, x: Int, y: Int) -> Outcome { :hit(Hit { target, point: Point(x, y) }) }
 
 // The magnifier asks about two links. Its view also shows the top 3 units of a Delete button.
 fn links_over_delete() -> (Screen, Magnifier) {
@@ -57,8 +59,53 @@ test "one point of contact is enough if the offset puts the aim on it" {
   expect screen.resolve(Touch(200, 104, 5), Offset { y: 9 }) is :hit(hit) and hit.target == 0
 }
 
-test "it beats the thin rim that the finger is centered on, but not a strip that's as thin" {
-  (top, winner) = each((104, 1), (100, 0))
-  screen = Screen(phone, [box(100, 100, 200, 200), box(104, top, 250, 250, :destructive)])
-  expect screen.resolve(Touch(102, 200, 20)) is :hit(hit) and hit.target == winner
+test "it wins at once if the offset puts the aim on it, or if the finger is wholly on it" {
+  screen = Screen(phone, [box(0, 0, 400, 100, :destructive), box(0, 100, 400, 100)])
+  expect screen.resolve(Touch(200, 103, 15), Offset { y: 6 }) == hit_on(0, 200, 97)
+  expect screen.resolve(Touch(200, 90, 5), Offset { y: -15 }) == hit_on(0, 200, 99)
+}
+
+// A Delete panel covers all of a card but a rim of 4 units, at its top and its left.
+fn card_under_delete(kind: Kind) -> Screen {
+  Screen(phone, [box(100, 100, 200, 200, kind), box(104, 104, 250, 250, :destructive)])
+}
+
+test "an aim on the rim of a card that it covers is a close call" {
+  screen = card_under_delete(each(:ordinary, :destructive))
+  (x, slip) = each((102, 0), (110, 8))
+  expect screen.resolve(Touch(x, 200, 20), Offset { x: slip }) is :magnify(magnifier)
+    and magnifier.contenders == [1, 0]
+}
+
+test "it still wins if the aim is on it, or if the rim is inert" {
+  expect card_under_delete(:ordinary).resolve(Touch(110, 200, 20)) == hit_on(1, 110, 200)
+  expect card_under_delete(:inert).resolve(Touch(102, 200, 20)) == hit_on(1, 104, 200)
+}
+
+test "a strip that's as thin as that rim beats it" {
+  screen = Screen(phone, [box(100, 100, 200, 200), box(104, 100, 250, 250, :destructive)])
+  expect screen.resolve(Touch(102, 200, 20)) == hit_on(0, 102, 200)
+}
+
+test "an aim just inside a button that overlaps it is a close call, and either can then win" {
+  screen = Screen(phone, [box(139, 305, 90, 24, :destructive), box(123, 311, 150, 44)])
+  :magnify(magnifier) = screen.resolve(Touch(178, 311, 15)) else panic("the aim is on the button")
+  expect magnifier.contenders == [0, 1]
+
+  (target, y) = each((0, 310), (1, 311))
+  image = magnifier.to_view(Rect(178, y, 1, 1))
+  expect screen.retry(magnifier, Touch(image.left, image.top, 0))
+    == Hit { target, point: Point(178, y) }
+}
+
+test "a second try that's aimed at another target misses, even if this one was asked about" {
+  button = box(0, 102, 400, 100)
+  screen = Screen(phone, [box(0, 100, 400, 2, :destructive), button])
+  :magnify(magnifier) = screen.resolve(Touch(200, 66, 40)) else panic("it's a graze")
+  expect magnifier.contenders == [0]
+
+  edge = magnifier.to_view(button.boxes[0]).top
+  expect screen.retry(magnifier, Touch(200, edge - 1, 40))?.target == 0
+  expect screen.retry(magnifier, Touch(200, edge, 40)) is none
+  expect screen.retry(magnifier, Touch(200, edge - 1, 40), Offset { y: -1 }) is none
 }
