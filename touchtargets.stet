@@ -7,7 +7,7 @@ pub module
 
 must not panic
 
-import ./src/choice { choose, is_fair, is_safe, is_wholly_on, reaches, reaches_only }
+import ./src/choice { choose, is_fair, is_safe, is_wholly_on, reaches, reaches_only, respects_aim }
 import ./src/geometry { is_in_any, is_inside, is_within }
 import ./src/habit { is_modest, is_toward_slip, learn }
 import ./src/layout { Layout }
@@ -51,6 +51,7 @@ pub fn Screen.new(bounds: Rect, take targets: List<Target>, min_size: Length = 4
 pub fn Screen.resolve(self, touch: Touch, offset: Offset = Offset {}) -> Outcome {
   claim if not is_inside(touch.center, @layout.bounds) { result is :miss }
   claim if result is :hit(hit) { is_safe(hit, @layout, touch) }
+  claim if result is :hit(hit) { respects_aim(hit.target, touch, offset, @layout) }
   claim every index in 0..@layout.targets.size {
     if is_wholly_on(touch, @layout, index) { result is :hit(hit) and hit.target == index }
   }
@@ -105,6 +106,7 @@ pub fn Screen.retry(self, magnifier: Magnifier, touch: Touch, offset: Offset = O
   }
 
   spec image = magnified(@layout, magnifier)
+  claim if result is some(hit) { respects_aim(hit.target, touch, offset, image) }
   claim if result is some(hit) {
     is_fair_in_view(hit, touch, offset, image, magnifier, @min_size)
   }

@@ -18,6 +18,7 @@ pub type Choice = sure(Hit) | unsure(List<Candidate>) | nothing
 
 pub fn choose(layout: Layout, touch: Touch, offset: Offset, min_size: Length) -> Choice {
   claim if result is :sure(hit) { is_safe(hit, layout, touch) }
+  claim if result is :sure(hit) { respects_aim(hit.target, touch, offset, layout) }
   claim if result is :unsure(contenders) {
     every contender in contenders { is_sound(contender, layout, touch) }
   }
@@ -138,6 +139,23 @@ pub spec fn is_safe(hit: Hit, layout: Layout, touch: Touch) -> Bool {
     :destructive => is_touching(touch, layout, hit.target)
     :inert => false
   }
+}
+
+// A destructive target mustn't be returned while the aim is on another target that could be chosen,
+// unless the finger is wholly on it.
+pub spec fn respects_aim(index: Int, touch: Touch, offset: Offset, layout: Layout) -> Bool {
+  0 <= index < layout.targets.size
+    and if layout.targets[index].kind is :destructive and not is_wholly_on(touch, layout, index) {
+      every other in 0..layout.targets.size {
+        if is_aimed_at(touch, offset, layout, other) { other == index }
+      }
+    }
+}
+
+// Whether the aim is on an exposed part of the target, which isn't inert.
+pub spec fn is_aimed_at(touch: Touch, offset: Offset, layout: Layout, index: Int) -> Bool {
+  layout.exposes(index, aim_of(touch, offset, layout.bounds).center)
+    and layout.targets[index].kind is not :inert
 }
 
 // Whether the touch is centered on the screen, and all of its contact with the screen is on exposed

@@ -1,7 +1,7 @@
 // Decides a touch on a magnifier. What the view shows is laid out as a screen of its own, so the
 // finger, the offset and the minimum size all keep their real sizes.
 
-import ./choice { Hit, choose, is_fair, is_safe, is_wholly_on, reaches_only }
+import ./choice { Hit, choose, is_fair, is_safe, is_wholly_on, reaches_only, respects_aim }
 import ./geometry { Length, Point, Rect, is_in_any, is_inside }
 import ./layout { Layout, window_of }
 import ./magnifier { Magnifier }
@@ -25,6 +25,7 @@ pub fn second_try(
   }
 
   spec image = magnified(layout, magnifier)
+  claim if result is some(hit) { respects_aim(hit.target, touch, offset, image) }
   claim if result is some(hit) {
     is_fair_in_view(hit, touch, offset, image, magnifier, min_size)
   }
@@ -51,6 +52,7 @@ pub fn second_try(
 // There's no third try, so the best candidate wins a close call, unless it's destructive.
 fn final_choice(layout: Layout, touch: Touch, offset: Offset, min_size: Length) -> Hit? {
   claim if result is some(hit) { is_safe(hit, layout, touch) }
+  claim if result is some(hit) { respects_aim(hit.target, touch, offset, layout) }
   claim every index in 0..layout.targets.size {
     if is_wholly_on(touch, layout, index) { result is some(hit) and hit.target == index }
   }
