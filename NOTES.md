@@ -2,7 +2,6 @@
 
 ## Open questions about the spec
 - **Must the same finger be able to win every contender in a magnifier?** Taken as no, where safety is in the way. A destructive target that shows only a sliver can stay a graze or a close call in the view, so the finger misses it. On a 400-unit screen that's been seen at one unit thick for a fingertip, and at three for a thumb of radius 40, which leaves room for less zoom. A smaller touch chooses it. The alternative is to let it win whenever a second try is centered on it.
-- **Can a destructive target win at once when the finger is centered on something else?** Taken as yes, if the finger touches it and it scores clearly best. One point of contact is enough if the offset puts the aim on it. It also beats a card's 4-unit rim that the finger is centered on, since a rim is scored for the size of its bounding box. The alternative is a magnifier whenever the finger's center is on another target.
 - **Does "wholly inside one target" mean its bounds or its exposed part?** Taken as the exposed part. A finger on a small button is also inside the bounds of the card behind it, and the card mustn't win for that.
 - **What does a destructive target need, if enlargement isn't enough?** Taken as real contact: the finger has to touch an exposed part of it, before any offset is allowed for.
 - **Who knows the habitual offset?** The spec doesn't say, so the caller may pass one in, or have the package learn it.
@@ -17,6 +16,7 @@
 6. Rules 1 to 4 hold in a magnifier too, for what it shows.
 7. If I land in the middle of a part of my target that I can see, I'm not taught an offset.
 8. A magnifier never gives me a destructive target that it didn't ask about, unless my finger is centered on it.
+9. I never get a destructive target while I'm aiming at another target that I could have chosen, unless my finger is wholly on the destructive one. That holds in a magnifier too.
 
 ## Other rules
 - The contact is every point within the radius of the center. A radius of 0 is just the center.
@@ -29,6 +29,8 @@
 - A graze doesn't reach a target from an inert one that's in front of it.
 - If the best candidate is destructive and is only grazed, or is reached only by its margin or the offset, the answer is a magnifier, even with no rival.
 - A rival is another target with at least 70% of the best score.
+- If the best candidate is destructive and the aim is on an exposed part of another target, ordinary or destructive, it's a close call whatever the scores. The contenders are the destructive target, its rivals and the target under the aim, each once and best first. An aim on blank space or on an inert target doesn't count.
+- A destructive target can win at once if the finger touches it and the offset puts the aim on it, even with the finger centered on something else. One point of contact is enough.
 - The zoom is a whole number from 2 to 8. Where there's room, it makes the thinnest contender as thick as `min_size` and the finger. Thickness is that of the thickest exposed part within a finger's radius of the corrected point, so the rim of a covered target counts as thin.
 - If the contenders' corrected points span more than half of the screen's width or height, as under a palm, the touch misses.
 - A second try treats the view as its screen: one that's centered outside misses, and contact outside is ignored. The finger, the offset and `min_size` aren't magnified. In a close call the best score wins, and the earlier target wins a tie, but if that target is destructive it's a miss.

@@ -46,7 +46,7 @@ A target is known by its position in your list. Coordinates are whole numbers, i
 | `screen.exposed_parts(target)` | Returns the rectangles of a target that can be seen. |
 | `magnifier.to_view(rect)`, `magnifier.to_screen(point)` | Convert between the screen and the magnified view, as for highlighting `magnifier.contenders`. |
 
-A touch that's wholly on one target chooses it. Otherwise each target in reach is scored by how much of the finger's pressure it gets, for its size, and by how close it is. If a second one comes near the best score, you get a magnifier. NOTES.md has the finer rules.
+A touch that's wholly on one target chooses it. Otherwise each target in reach is scored by how much of the finger's pressure it gets, for its size, and by how close it is. If a second one comes near the best score, you get a magnifier. You also get one if the best is destructive and the aim is on another target. NOTES.md has the finer rules.
 
 With 1,000 targets showing, a Screen takes about 3 ms to make, and a touch about 0.02 ms. Making one grows as the square of what's showing, to about a second for 10,000. Long targets that all cross each other cost more: 500 by 500 take half a second, and 1,000 by 1,000 take six. Targets that are off the screen add little, though each second try goes through them all, which takes about 20 ms for a million (test/crowded.stet).
 
@@ -57,6 +57,7 @@ These hold for every screen, touch, offset and `min_size`.
 - A hit's point is in an exposed part of its target: inside one of its boxes, its clip and the screen, and under nothing else. So a covered target never wins. Nor does an inert one.
 - A touch that's wholly on the exposed parts of one target, which isn't inert, chooses that target. Contact that hangs off the screen doesn't count against it, but a touch that's centered off the screen misses.
 - A destructive target is chosen only if the finger itself, with no offset or enlargement, is on some exposed part of it.
+- A destructive target isn't chosen while the aim, which is the touch's center less the offset, is on an exposed part of another target that isn't inert, unless the touch is wholly on the destructive one.
 - A target is chosen only if it's in reach: the finger touches it, with or without the offset, or the aim is in the margin that your `min_size` gives it in free space.
 - If an ordinary target is the only one in reach, it's chosen, unless the aim is on an inert target in front of it.
 - A hit's point is as close to the aim as any exposed point of a box that it's in.

@@ -60,7 +60,7 @@ pub fn choose(layout: Layout, touch: Touch, offset: Offset, min_size: Length) ->
     return :sure(Hit { target, point })
   }
 
-  contenders = front_runners(candidates(layout, touch, aim, min_size))
+  contenders = contenders_among(candidates(layout, touch, aim, min_size), layout, aim.center)
   best = contenders.first() else return :nothing
   has_rival = contenders.any(other => other.target != best.target)
   if has_rival or (layout.targets[best.target].kind is :destructive and not best.is_pressed) {
@@ -73,7 +73,7 @@ pub fn choose(layout: Layout, touch: Touch, offset: Offset, min_size: Length) ->
 // Returns the target that has all of the contact, leaving aside any that's off the screen.
 fn enclosing_target(layout: Layout, touch: Touch) -> Size? {
   claim if result is some(index) {
-    layout.exposes(index, touch.center) and layout.targets[index].kind is not :inert
+    layout.exposes(index, touch.center) and is_wholly_on(touch, layout, index)
   }
 
   claim every index in 0..layout.targets.size {
@@ -110,6 +110,19 @@ fn spills_over(touch: Touch, parts: [Rect], bounds: Rect) -> Bool {
   }
 
   overlaps_any(touch, rest)
+}
+
+// Returns the front runners. If a destructive target leads, the target under the aim is in doubt
+// too, however low it scores.
+fn contenders_among(all: [Candidate], layout: Layout, aim: Point) -> List<Candidate> {
+  proved require every candidate in all { candidate.target < layout.targets.size }
+
+  runners = front_runners(all)
+  best = runners.first() else return []
+  if layout.targets[best.target].kind is not :destructive { return runners }
+  under_aim = all.first_where(candidate => candidate.point == aim) else return runners
+  if runners.any(runner => runner.target == under_aim.target) { return runners }
+  runners + [under_aim]
 }
 
 // Returns the best candidate and those that come close to it, best first.

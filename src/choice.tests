@@ -111,6 +111,33 @@ test "a rival has at least 70% of the best score" {
   expect between_dots(11, 16) == sure(0, 89, 100)  // 23 / 33 is 69.7%.
 }
 
+test "the target under the aim joins a destructive leader's rivals, once and in its place" {
+  targets = [box(100, 100, 200, 200), box(104, 104, 250, 250, :destructive)]
+  expect choice(targets + [box(0, 0, 99, 400)], Touch(102, 200, 20)).contenders() == [1, 2, 0]
+
+  var links = rows()
+  links[1].kind = :destructive
+  expect choice(links, Touch(50, 118, 20)).contenders() == [1, 0]
+  links[0].boxes = [Rect(0, 78, 200, 40)]
+  expect choice(links, Touch(50, 117, 20)).contenders() == [1, 0]
+}
+
+test "it doesn't join an ordinary leader, even one with a destructive rival" {
+  targets = [box(100, 100, 200, 200), box(104, 104, 250, 250)]
+  expect choice(targets, Touch(102, 200, 20)) == sure(1, 104, 200)
+  expect choice(targets + [box(0, 0, 99, 400, :destructive)], Touch(102, 200, 20)).contenders()
+    == [1, 2]
+}
+
+test "a destructive target that's only grazed brings in the target under the aim too" {
+  targets = [
+    box(100, 100, 200, 200),
+    box(101, 101, 250, 250, :inert),
+    box(110, 0, 90, 400, :destructive),
+  ]
+  expect choice(targets, Touch(100, 200, 20)).contenders() == [2, 0]
+}
+
 test "a margin beats a graze of a large neighbor, but not a press" {
   targets = [box(100, 100, 10, 10), box(125, 50, 100, 100)]
   expect choice(targets, Touch(118, 105, 8)) == sure(0, 109, 105)
@@ -154,6 +181,12 @@ test "a choice keeps the rules on a painted screen" (
       aim = Point((x - across).clamp(0, 23), (y - down).clamp(0, 23))
       reach = max(radius + across.abs() + down.abs(), min_size)
       expect hit.point.squared_distance(aim) <= reach * reach
+
+      if targets[hit.target].kind is :destructive and canvas.get(aim) is some(other) {
+        expect other == hit.target
+          or targets[other].kind is :inert
+          or under.all(i => i == hit.target)
+      }
     }
 
     if under[0] >= 0 and under.all(i => i == under[0]) and targets[under[0]].kind != :inert {

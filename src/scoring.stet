@@ -39,12 +39,25 @@ pub fn candidates(layout: Layout, touch: Touch, aim: Touch, min_size: Length) ->
     }
   }
 
+  claim every index in 0..layout.targets.size {
+    if layout.exposes(index, aim.center) and layout.targets[index].kind is not :inert {
+      any candidate in result { candidate.point == aim.center }
+    }
+  }
+
   var found = List<Candidate>()
   for at, patch in layout.patches {
     invariant every i in 0..at {
       if reaches_patch(touch, aim, layout, layout.patches[i], min_size)
           and not is_behind_panel(aim.center, layout, layout.patches[i].owner) {
         any candidate in found { candidate.target == layout.patches[i].owner }
+      }
+    }
+
+    invariant every i in 0..at {
+      if is_in_any(aim.center, layout.patches[i].parts)
+          and layout.targets[layout.patches[i].owner].kind is not :inert {
+        any candidate in found { candidate.point == aim.center }
       }
     }
 
