@@ -69,6 +69,7 @@ These hold for every screen, touch, offset and `min_size`.
 **A magnifier**
 - Its region and view are on the screen, and the view is exactly the region's size times the zoom.
 - It lists at least two targets, or else a destructive one. Each was in reach, none is inert, and the region has an exposed point of each.
+- If the first that it lists is destructive, it also lists the target that the aim is on, unless that's inert.
 - While the screen stays the same, each contender has a spot where a second try of radius 0 wins it. That a wider finger can is only tested.
 
 **The rest**

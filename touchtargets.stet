@@ -7,7 +7,9 @@ pub module
 
 must not panic
 
-import ./src/choice { choose, is_fair, is_safe, is_wholly_on, reaches, reaches_only, respects_aim }
+import ./src/choice {
+  choose, is_aimed_at, is_fair, is_safe, is_wholly_on, reaches, reaches_only, respects_aim,
+}
 import ./src/geometry { is_in_any, is_inside, is_within }
 import ./src/habit { is_modest, is_toward_slip, learn }
 import ./src/layout { Layout }
@@ -79,6 +81,14 @@ pub fn Screen.resolve(self, touch: Touch, offset: Offset = Offset {}) -> Outcome
   claim if result is :magnify(magnifier) {
     any index in magnifier.contenders {
       index != magnifier.contenders[0] or @layout.targets[index].kind is :destructive
+    }
+  }
+
+  // If a destructive target leads, the person is also offered the one that they aimed at.
+  claim if result is :magnify(magnifier)
+      and @layout.targets[magnifier.contenders[0]].kind is :destructive {
+    every index in 0..@layout.targets.size {
+      if is_aimed_at(touch, offset, @layout, index) { magnifier.contenders.has(index) }
     }
   }
 

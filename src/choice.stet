@@ -53,6 +53,15 @@ pub fn choose(layout: Layout, touch: Touch, offset: Offset, min_size: Length) ->
     }
   }
 
+  claim if result is :unsure(contenders)
+      and layout.targets[contenders[0].target].kind is :destructive {
+    every index in 0..layout.targets.size {
+      if is_aimed_at(touch, offset, layout, index) {
+        any contender in contenders { contender.target == index }
+      }
+    }
+  }
+
   if not layout.bounds.has(touch.center) { return :nothing }
   aim = aimed(touch, offset, layout.bounds)
   if enclosing_target(layout, touch) is some(target) {

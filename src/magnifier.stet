@@ -87,6 +87,8 @@ pub fn magnify(
     }
   }
 
+  claim if result is some(magnifier) { magnifier.contenders[0] == contenders[0].target }
+
   // It only gives up if it has to.
   claim every area: Rect {
     if not contenders.is_empty()
@@ -156,6 +158,7 @@ fn widened(span: Span, size: Int, limit: Span) -> Span {
 fn targets_of(contenders: [Candidate]) -> List<Size> {
   claim every target in result { contenders.any(contender => contender.target == target) }
   claim every contender in contenders { result.has(contender.target) }
+  claim if not contenders.is_empty() { result[0] == contenders[0].target }
 
   var targets = Set<Size>()
   for contender in contenders { targets.add(contender.target) }
