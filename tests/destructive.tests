@@ -109,3 +109,11 @@ test "a second try that's aimed at another target misses, even if this one was a
   expect screen.retry(magnifier, Touch(200, edge, 40)) is none
   expect screen.retry(magnifier, Touch(200, edge - 1, 40), Offset { y: -1 }) is none
 }
+
+test "a palm misses if the aim is too far from it for a magnifier to show both" {
+  panel = box(4, 4, 396, 796, :inert)
+  delete = box(300, 400, 20, 20, :destructive)
+  palm = Touch(2, 400, 1000)
+  expect Screen(phone, [panel, delete]).resolve(palm) == hit_on(1, 300, 400)
+  expect Screen(phone, [box(0, 0, 400, 800), panel, delete]).resolve(palm) == :miss
+}
