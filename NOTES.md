@@ -1,12 +1,5 @@
 # Notes
 
-## Open questions about the spec
-- **Must the same finger be able to win every contender in a magnifier?** Taken as no, where safety is in the way. A destructive target that shows only a sliver can stay a graze or a close call in the view, so the finger misses it. On a 400-unit screen that's been seen at one unit thick for a fingertip, and at three for a thumb of radius 40, which leaves room for less zoom. A smaller touch chooses it. The alternative is to let it win whenever a second try is centered on it.
-- **Does "wholly inside one target" mean its bounds or its exposed part?** Taken as the exposed part. A finger on a small button is also inside the bounds of the card behind it, and the card mustn't win for that.
-- **What does a destructive target need, if enlargement isn't enough?** Taken as real contact: the finger has to touch an exposed part of it, before any offset is allowed for.
-- **Who knows the habitual offset?** The spec doesn't say, so the caller may pass one in, or have the package learn it.
-- **Can a second try ask for a third?** Taken as no. It ends in a target or a miss.
-
 ## Rules that must always hold
 1. The point that I'm given is on a part of my target that I can see.
 2. If my finger is wholly on one target, I get that target, whatever my habit and whatever is beside it.
@@ -21,10 +14,13 @@
 ## Other rules
 - The contact is every point within the radius of the center. A radius of 0 is just the center.
 - A touch whose center is off the screen misses. Otherwise, contact that's off the screen is ignored, so a touch at the edge can still be wholly on a target.
+- A touch is wholly on a target if all of its contact is on that target's exposed parts. So a finger on a small button isn't wholly on the card behind it.
+- The caller may pass in a person's offset, or have a habit learn it.
 - The aim is the center less the offset, stopped at the edge of the screen. The corrected point is the target's exposed point that's closest to the aim. If the scores decided, it's in the box that scored best.
 - Each box is enlarged by itself, and is small if the bounding box of what's exposed of it is. A short side grows equally at both ends. The margin lies only around what's exposed, and stops at the clip and the screen.
 - Free space is where nothing shows, or only an inert target that's behind the one being enlarged. Where two margins overlap, the scores decide.
 - A target is in reach if the finger touches it, with or without the offset, or if the aim is in its margin.
+- A destructive target needs real contact: the finger has to touch an exposed part of it, before any offset is allowed for.
 - A graze is less than a quarter of the pressure that something of that size could get. The pressure is taken at the aim, and the size is the bounding box of what's exposed of the box. An aim in a margin scores as that quarter.
 - A graze doesn't reach a target from an inert one that's in front of it.
 - If the best candidate is destructive and is only grazed, or is reached only by its margin or the offset, the answer is a magnifier, even with no rival.
@@ -33,6 +29,8 @@
 - A destructive target can win at once if the finger touches it and the offset puts the aim on it, even with the finger centered on something else. One point of contact is enough.
 - The zoom is a whole number from 2 to 8. Where there's room, it makes the thinnest contender as thick as `min_size` and the finger. Thickness is that of the thickest exposed part within a finger's radius of the corrected point, so the rim of a covered target counts as thin.
 - If the contenders' corrected points span more than half of the screen's width or height, as under a palm, the touch misses.
+- A destructive target that shows only a sliver may need a smaller touch in a magnifier, since it can stay a graze or a close call there. On a 400-unit screen that's been seen at one unit thick for a fingertip, and at three for a thumb of radius 40, which leaves room for less zoom.
+- There's no third try. A second one ends in a target or a miss.
 - A second try treats the view as its screen: one that's centered outside misses, and contact outside is ignored. The finger, the offset and `min_size` aren't magnified. In a close call the best score wins, and the earlier target wins a tie, but if that target is destructive it's a miss.
 - A second try chooses a destructive target that isn't a contender only if the finger's own center, before any offset, is on what the view shows of it. Where such a target would have won without that, it's a miss, and not the next best target.
 - A habit learns only along an axis where what's exposed of the target is at most `min_size` and all its exposed parts have the same middle, and only from a touch within `min_size` of that middle. So the lines of a wrapped link teach no vertical offset, and a target with a covered corner teaches nothing. It ignores a touch that's further than that from every exposed part of the target. Recent touches count for more.

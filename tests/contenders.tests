@@ -33,7 +33,7 @@ test "the thin rim of a covered target is magnified enough to press" {
   expect can_win(screen, magnifier, 0, 22, Offset {})
 }
 
-// This is the first open question in NOTES.md.
+// NOTES.md allows this, since it's safer to miss than to choose a destructive target in doubt.
 test "a destructive rim that's one unit thick needs a smaller touch" {
   screen = Screen(phone, [
     Target { boxes: [Rect(118, 19, 26, 27)], kind: :destructive },
@@ -46,7 +46,7 @@ test "a destructive rim that's one unit thick needs a smaller touch" {
   expect can_win(screen, magnifier, 0, 10, Offset {})
 }
 
-// This is the same question. A thumb leaves room for less zoom, so thicker slivers are lost to it.
+// A thumb leaves room for less zoom, so thicker slivers are lost to it.
 test "a destructive sliver between two others needs a smaller touch than a thumb" {
   screen = Screen(phone, [
     Target { boxes: [Rect(200, 100, 3, 200)], kind: :destructive },
