@@ -42,13 +42,18 @@ A target is known by its position in your list. Coordinates are whole numbers, i
 | `Screen(bounds, targets, min_size)` | Works out what's exposed. Make a new one when the layout changes. Anything that shows less than `min_size` across or down is enlarged into free space. The default of 44 suits points or CSS pixels. |
 | `screen.resolve(touch, offset)` | Returns `:hit(hit)`, `:miss` or `:magnify(magnifier)`. The offset is optional, and says where the person lands: `Offset { y: 6 }` is 6 low. |
 | `screen.retry(magnifier, touch, offset)` | Decides the next touch, passed as it came. Returns a hit on the unmagnified screen, or none. |
-| `screen.learn(edit habit, touch, target)` | Teaches a `Habit()` which target a touch meant. Pass `habit.offset()` to the two calls above. To keep it between runs, save that offset and start from `Habit(offset)`. |
+| `screen.learn(edit habit, touch, target)` | Teaches a `Habit()` which target a touch meant. Teach it only the hits that the person didn't undo (see below). Pass `habit.offset()` to the two calls above. To keep it between runs, save that offset and start from `Habit(offset)`. |
 | `screen.exposed_parts(target)` | Returns the rectangles of a target that can be seen. |
 | `magnifier.to_view(rect)`, `magnifier.to_screen(point)` | Convert between the screen and the magnified view, as for highlighting `magnifier.contenders`. |
 
 A touch that's wholly on one target chooses it. Otherwise each target in reach is scored by how much of the finger's pressure it gets, for its size, and by how close it is. If a second one comes near the best score, you get a magnifier. You also get one if the best is destructive and the aim is on another target. NOTES.md has the finer rules.
 
 With 1,000 targets showing, a Screen takes about 3 ms to make, and a touch about 0.02 ms. Making one grows as the square of what's showing, to about a second for 10,000. Long targets that all cross each other cost more: 500 by 500 take half a second, and 1,000 by 1,000 take six. Targets that are off the screen add little, though each second try goes through them all, which takes about 20 ms for a million (test/crowded.stet).
+
+## A habit believes what it's told
+The package can't know which target was meant, so a habit learns from a wrong hit just as it does from a right one. **Teach it only the hits that the person didn't undo,** as by going straight back.
+
+On a list of links 18 high with nothing else to tap, a simulated steady finger that lands 12 low got the right link 29% of the time with no habit, and 5% when the habit was taught every hit. With a fifth of the taps on lone icons, it got 100%.
 
 ## What's proved
 These hold for every screen, touch, offset and `min_size`.
@@ -86,4 +91,4 @@ These hold for every screen, touch, offset and `min_size`.
 
 tests/contenders.tests piles up random targets, and tries to win each contender with the finger and the offset that opened the magnifier. With a radius of up to 22, it has to win them all, apart from destructive targets that show a sliver one unit thick. Those can need a smaller touch, and so can thicker slivers under a wider finger or on a smaller screen (see NOTES.md).
 
-tests/person.tests tries the scores and the habit together, with a simulated shaky finger that lands off center. On tightly packed links it gets the one that it meant over 95% of the time, where a plain hit test gets under 75%. On small icons that's over 98%, against under 50%. The scores haven't been tuned on real people.
+tests/person.tests tries the scores and the habit together, with a simulated shaky finger that lands off center. On tightly packed links it gets the one that it meant over 95% of the time, where a plain hit test gets under 75%. On small icons that's over 98%, against under 50%. It also shows a habit going wrong on a bare list when it's taught every hit, and getting over 99% when it's taught only the right ones. The scores haven't been tuned on real people.

@@ -156,7 +156,8 @@ pub proof fn each_contender_can_win(screen: Screen, touch: Touch, offset: Offset
 }
 
 // Tells a habit which target a touch turned out to mean. After a magnifier, pass the first touch
-// with the target that the second try chose.
+// with the target that the second try chose. A habit believes what it's told, so leave out a hit
+// that the person undid.
 pub fn Screen.learn(self, edit habit: Habit, touch: Touch, target: Size) {
   claim if not is_touching(Touch { ..touch, radius: @min_size }, @layout, target) {
     habit.offset() == (old habit).offset()

@@ -45,6 +45,7 @@ fn App.on_touch(edit self, touch: Touch) -> Text {
 }
 
 fn App.activate(edit self, hit: Hit, touch: Touch) -> Text {
+  // This app has no undo. One that does should only teach the hits that weren't undone.
   @screen.learn(edit @habit, touch, hit.target)
   "{@names[hit.target]} at ({hit.point.x}, {hit.point.y})"
 }

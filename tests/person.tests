@@ -14,7 +14,7 @@ fn tap_at(edit rng: random.Rng, box: Rect) -> Touch {
   Touch(x.round().to_int_clamped(0, 399), y.round().to_int_clamped(0, 799), rng.between(10, 22))
 }
 
-// The habit learns from whatever was chosen, right or wrong, as it would in an app.
+// The habit learns from whatever was chosen, right or wrong, as in an app with no undo.
 fn use_screen(boxes: [Rect]) -> (Tally, Offset) {
   screen = Screen(Rect(0, 0, 400, 800), boxes.map(box => Target { boxes: [box] }))
   var rng = random.new(1), habit = Habit(), tally = Tally {}
@@ -59,4 +59,41 @@ test "buttons that are large enough already" {
   (tally, offset) =
     use_screen(List.filled_by(16, i => Rect(60 + 48 * (i % 4), 100 + 48 * (i / 4), 48, 48)))
   expect tally == Tally { right: taps, plain_right: taps } and offset == Offset {}
+}
+
+type Taught = no_hits | all_hits | right_hits
+
+// A steady finger lands 12 low on a list of links. Returns how often it gets the one that it meant.
+fn right_on_a_list(taught: Taught) -> Int {
+  links = List.filled_by(20, i => Rect(40, 100 + 18 * i, 200, 18))
+  screen = Screen(Rect(0, 0, 400, 800), links.map(box => Target { boxes: [box] }))
+  var rng = random.new(1), habit = Habit(), right = 0
+  for _ in 0..taps {
+    meant = rng.below(links.size)
+    touch = Touch(140, links[meant].top + 9 + 12 + rng.between(-3, 3), 15)
+    hit = match screen.resolve(touch, habit.offset()) {
+      :hit(hit) => hit
+      :miss => continue
+      :magnify(magnifier) => {
+        image = magnifier.to_view(links[meant])
+        again = Touch((image.left + image.right) / 2, (image.top + image.bottom) / 2 + 12, 15)
+        screen.retry(magnifier, again, habit.offset()) else continue
+      }
+    }
+
+    is_right = hit.target == meant
+    if taught is :all_hits or (taught is :right_hits and is_right) {
+      screen.learn(edit habit, touch, hit.target)
+    }
+
+    right += Int(is_right)
+  }
+
+  right
+}
+
+test "on a bare list, a habit learns from wrong hits, unless those that were undone are left out" {
+  expect right_on_a_list(:no_hits) > taps * 15 / 100
+  expect right_on_a_list(:all_hits) < taps * 5 / 100
+  expect right_on_a_list(:right_hits) > taps * 99 / 100
 }
