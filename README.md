@@ -41,7 +41,7 @@ A target is known by its position in your list. Coordinates are whole numbers, i
 |-|-|
 | `Screen(bounds, targets, min_size)` | Works out what's exposed. Make a new one when the layout changes. Anything that shows less than `min_size` across or down is enlarged into free space. The default of 44 suits points or CSS pixels. |
 | `screen.resolve(touch, offset)` | Returns `:hit(hit)`, `:miss` or `:magnify(magnifier)`. The offset is optional, and says where the person lands: `Offset { y: 6 }` is 6 low. |
-| `screen.retry(magnifier, touch, offset)` | Decides the next touch, passed as it came. Returns a hit on the unmagnified screen, or none. |
+| `screen.retry(magnifier, touch, offset)` | Decides the next touch, passed as it came. Returns a hit on the unmagnified screen, or none. A magnifier knows its contenders by position, so close it if your targets' positions in the list change. |
 | `screen.learn(edit habit, touch, target)` | Teaches a `Habit()` which target a touch meant. Teach it only the hits that the person didn't undo (see below). Pass `habit.offset()` to the two calls above. To keep it between runs, save that offset and start from `Habit(offset)`. |
 | `screen.exposed_parts(target)` | Returns the rectangles of a target that can be seen. |
 | `magnifier.to_view(rect)`, `magnifier.to_screen(point)` | Convert between the screen and the magnified view, as for highlighting `magnifier.contenders`. |

@@ -104,7 +104,8 @@ pub fn Screen.resolve(self, touch: Touch, offset: Offset = Offset {}) -> Outcome
 
 // Decides a touch that's made while a magnifier is showing, and returns none for a miss. The touch
 // is passed as it came, and the hit's point is back in the unmagnified screen. If the layout has
-// changed under the magnifier, call this on the new Screen.
+// changed under the magnifier, call this on the new Screen, so long as each target has kept its
+// position in the list, since that's how the magnifier knows which ones it asked about.
 pub fn Screen.retry(self, magnifier: Magnifier, touch: Touch, offset: Offset = Offset {}) -> Hit? {
   claim if not is_inside(touch.center, magnifier.view) { result is none }
   claim if result is some(hit) { is_safe_in_view(hit, @layout, magnifier, touch) }
