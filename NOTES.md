@@ -10,6 +10,9 @@
 7. If I land in the middle of a part of my target that I can see, I'm not taught an offset.
 8. A magnifier never gives me a destructive target that it didn't ask about, unless my finger is centered on it.
 9. I never get a destructive target while I'm aiming at another target that I could have chosen, unless my finger is wholly on the destructive one. That holds in a magnifier too.
+10. Naming hosts never makes a first try give me a destructive target that it wouldn't have given me without them.
+11. If I aim on a host at its middle, and would get it with no hosts named, I still get it.
+12. If my finger touches no guest, I get just what I'd get with no hosts named.
 
 ## Other rules
 - The contact is every point within the radius of the center. A radius of 0 is just the center.
@@ -27,6 +30,11 @@
 - A rival is another target with at least 70% of the best score.
 - If the best candidate is destructive and the aim is on an exposed part of another target, ordinary or destructive, it's a close call whatever the scores. The contenders are the destructive target, its rivals and the target under the aim, each once and best first. An aim on blank space or on an inert target doesn't count.
 - A destructive target can win at once if the finger touches it and the offset puts the aim on it, even with the finger centered on something else. One point of contact is enough.
+- A target that names a host is its guest, and so are its own guests, at any depth. A name is ignored if that position isn't in the list, if either target is inert, or if the named one isn't behind the one that names it. A host that doesn't show still links its guests to its own hosts.
+- Hosts matter only on a first try where the finger isn't wholly on one target. In the next three rules, which come before those above on who competes, "touches" means real contact with an exposed part, before any offset, and "on" means on an exposed part.
+- A host that the aim is on gives way, even if it's destructive, if the finger touches one of its guests and the aim would be in that guest's margin if the host were inert. The contact and the margin may be at different boxes of the guest. Then only its guests that the finger touches compete, scored as if the host were inert. The best is the hit if it's ordinary and has no rival. Otherwise the contenders are the best and its rivals, best first, and then the host.
+- A host doesn't give way while the aim is within a quarter of `min_size`, rounded down, of its middle, both across and down. The middle is the left plus half the width, and the top plus half the height, of the bounding box of all that's exposed of it, with each half rounded down.
+- If the aim is on an ordinary guest that the finger touches, and that doesn't itself give way, its hosts at any depth don't compete. The other targets compete as usual. A destructive guest gets no such help.
 - The zoom is a whole number from 2 to 8. Where there's room, it makes the thinnest contender as thick as `min_size` and the finger. Thickness is that of the thickest exposed part within a finger's radius of the corrected point, so the rim of a covered target counts as thin.
 - If the contenders' corrected points span more than half of the screen's width or height, as under a palm, the touch misses.
 - A destructive target that shows only a sliver may need a smaller touch in a magnifier, since it can stay a graze or a close call there. On a 400-unit screen that's been seen at one unit thick for a fingertip, and at three for a thumb of radius 40, which leaves room for less zoom.
