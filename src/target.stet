@@ -8,8 +8,15 @@ pub type Kind = ordinary | destructive | inert
 
 // Most targets have one box, and a link that wraps has one for each line. A higher layer covers a
 // lower one, and within a layer, a later target covers an earlier one. Nothing of the target shows
-// outside its clip, if it has one.
-pub data Target { boxes: List<Rect>, layer: Int = 0, clip: Rect? = none, kind: Kind = :ordinary }
+// outside its clip, if it has one. `host` is the position in the list of the target that it sits
+// on, as a star does on a row.
+pub data Target {
+  boxes: List<Rect>,
+  layer: Int = 0,
+  clip: Rect? = none,
+  kind: Kind = :ordinary,
+  host: Int? = none,
+}
 
 // The claims are written in terms of the definitions below, which share nothing with the code.
 
