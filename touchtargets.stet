@@ -8,8 +8,9 @@ pub module
 must not panic
 
 import ./src/choice {
-  choose, is_aimed_at, is_fair, is_safe, is_wholly_on, reaches, reaches_only, respects_aim,
+  is_aimed_at, is_fair, is_safe, is_wholly_on, reaches, reaches_only, respects_aim,
 }
+import ./src/first_try { first_try }
 import ./src/geometry { is_in_any, is_inside, is_within }
 import ./src/habit { is_modest, is_toward_slip, learn }
 import ./src/layout { Layout }
@@ -92,7 +93,7 @@ pub fn Screen.resolve(self, touch: Touch, offset: Offset = Offset {}) -> Outcome
     }
   }
 
-  match choose(@layout, touch, offset, @min_size) {
+  match first_try(@layout, touch, offset, @min_size) {
     :sure(hit) => :hit(hit)
     :nothing => :miss
     :unsure(contenders) => {

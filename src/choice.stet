@@ -16,6 +16,7 @@ pub data Hit { target: Size, point: Point }
 // When it's unsure, the contenders come best first.
 pub type Choice = sure(Hit) | unsure(List<Candidate>) | nothing
 
+// Takes no account of hosts.
 pub fn choose(layout: Layout, touch: Touch, offset: Offset, min_size: Length) -> Choice {
   claim if result is :sure(hit) { is_safe(hit, layout, touch) }
   claim if result is :sure(hit) { respects_aim(hit.target, touch, offset, layout) }
@@ -69,7 +70,14 @@ pub fn choose(layout: Layout, touch: Touch, offset: Offset, min_size: Length) ->
     return :sure(Hit { target, point })
   }
 
-  contenders = contenders_among(candidates(layout, touch, aim, min_size), layout, aim.center)
+  decide(candidates(layout, touch, aim, min_size), layout, aim.center)
+}
+
+// Lets the scores decide among these candidates.
+pub fn decide(all: [Candidate], layout: Layout, aim: Point) -> Choice {
+  proved require every candidate in all { candidate.target < layout.targets.size }
+
+  contenders = contenders_among(all, layout, aim)
   best = contenders.first() else return :nothing
   has_rival = contenders.any(other => other.target != best.target)
   if has_rival or (layout.targets[best.target].kind is :destructive and not best.is_pressed) {
@@ -80,7 +88,7 @@ pub fn choose(layout: Layout, touch: Touch, offset: Offset, min_size: Length) ->
 }
 
 // Returns the target that has all of the contact, leaving aside any that's off the screen.
-fn enclosing_target(layout: Layout, touch: Touch) -> Size? {
+pub fn enclosing_target(layout: Layout, touch: Touch) -> Size? {
   claim if result is some(index) {
     layout.exposes(index, touch.center) and is_wholly_on(touch, layout, index)
   }
