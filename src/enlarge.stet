@@ -6,15 +6,29 @@ import ./geometry {
 import ./layout { Layout, Patch, is_in_front, is_patch_of, window_of }
 import ./target { is_over }
 
-// Whether the point is in the margin that a patch gains. What's exposed of it is measured as a
-// whole, so a large target that's mostly hidden counts as small. But the margin follows the parts,
-// so there's none beside a stretch that's hidden.
+// Whether the point is in the margin that a patch gains.
 pub fn is_in_margin(point: Point, layout: Layout, patch: Patch, min_size: Length) -> Bool {
   proved require patch.owner < layout.targets.size, has_none_empty(patch.parts)
   claim every box: Rect {
     if is_patch_of(patch, box, layout.bounds, layout.targets) {
       result
         == (is_free(point, layout, patch.owner)
+          and is_near(point, layout, patch.owner, box, min_size))
+    }
+  }
+
+  would_grow_to(point, layout, patch, min_size) and is_free_for(point, layout, patch.owner)
+}
+
+// Whether the point would be in the patch's margin if that space were free. What's exposed of it is
+// measured as a whole, so a large target that's mostly hidden counts as small. But the margin
+// follows the parts, so there's none beside a stretch that's hidden.
+pub fn would_grow_to(point: Point, layout: Layout, patch: Patch, min_size: Length) -> Bool {
+  proved require patch.owner < layout.targets.size, has_none_empty(patch.parts)
+  claim every box: Rect {
+    if is_patch_of(patch, box, layout.bounds, layout.targets) {
+      result
+        == (is_inside(point, window_of(layout.targets[patch.owner], layout.bounds))
           and is_near(point, layout, patch.owner, box, min_size))
     }
   }
@@ -45,7 +59,6 @@ pub fn is_in_margin(point: Point, layout: Layout, patch: Patch, min_size: Length
   }
 
   patch.parts.any(part => grown(part, across, down, window).has(point))
-    and is_free_for(point, layout, patch.owner)
 }
 
 // How far each end of a side has to move for the side to reach the minimum.

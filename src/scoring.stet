@@ -62,24 +62,36 @@ pub fn candidates(layout: Layout, touch: Touch, aim: Touch, min_size: Length) ->
     }
 
     if layout.targets[patch.owner].kind is :inert { continue }
-    point = nearest_in(patch.parts, aim.center) else continue
-    extent = bounding_box(patch.parts)
-    is_touched = overlaps_any(touch, patch.parts)
     is_enlarged = is_in_margin(aim.center, layout, patch, min_size)
-    if not (is_touched or is_enlarged or overlaps_any(aim, patch.parts)) { continue }
-    covered = coverage(patch.parts, extent, aim)
-    if covered < solid_coverage and is_on_panel_over(aim.center, layout, patch.owner) { continue }
-    found.push(Candidate {
-      target: patch.owner,
-      point,
-      thickness: thickness_at(Touch { ..aim, center: point }, patch.parts),
-      score: (if is_enlarged { max(covered, solid_coverage) } else { covered })
-        * closeness(point, aim),
-      is_pressed: is_touched and covered >= solid_coverage,
-    })
+    found.push(candidate_for(patch, is_enlarged, layout, touch, aim) else continue)
   }
 
   found
+}
+
+// Returns none if the patch is out of reach. `is_enlarged` says whether the aim is in its margin.
+pub fn candidate_for(
+  patch: Patch,
+  is_enlarged: Bool,
+  layout: Layout,
+  touch: Touch,
+  aim: Touch,
+) -> Candidate? {
+  proved require patch.owner < layout.targets.size
+
+  point = try nearest_in(patch.parts, aim.center)
+  is_touched = overlaps_any(touch, patch.parts)
+  if not (is_touched or is_enlarged or overlaps_any(aim, patch.parts)) { return none }
+  covered = coverage(patch.parts, bounding_box(patch.parts), aim)
+  if covered < solid_coverage and is_on_panel_over(aim.center, layout, patch.owner) { return none }
+  Candidate {
+    target: patch.owner,
+    point,
+    thickness: thickness_at(Touch { ..aim, center: point }, patch.parts),
+    score: (if is_enlarged { max(covered, solid_coverage) } else { covered })
+      * closeness(point, aim),
+    is_pressed: is_touched and covered >= solid_coverage,
+  }
 }
 
 // An inert target has no score to compete with. Without this test, a tap on a dialog's panel would
