@@ -143,7 +143,7 @@ fn contenders_among(all: [Candidate], layout: Layout, aim: Point) -> List<Candid
 }
 
 // Returns the best candidate and those that come close to it, best first.
-fn front_runners(all: [Candidate]) -> List<Candidate> {
+pub fn front_runners(all: [Candidate]) -> List<Candidate> {
   claim result.is_empty() == all.is_empty()
   claim every runner in result {
     any candidate in all { identical(candidate, runner) }

@@ -1,5 +1,6 @@
 // Small controls that name the row, chip or card that they sit on.
 import touchtargets { Hit, Kind, Offset, Outcome, Point, Rect, Screen, Target, Touch }
+import /src/scenes { points_of }
 
 const phone = Rect(0, 0, 400, 800)
 
@@ -81,4 +82,116 @@ test "a second try takes no account of hosts" {
   :magnify(magnifier) = screen.resolve(Touch(354, 126, 15)) else panic("it's the bin's edge")
   image = magnifier.to_view(mail()[star].boxes[0])
   expect screen.retry(magnifier, Touch(image.left, image.top, 15))?.target == row
+}
+
+test "a row gives way to a near miss of its star, even one that overlaps the next row" {
+  (touch, x, y) = each(
+    (Touch(312, 126, 10), 322, 126),
+    (Touch(308, 126, 20), 322, 126),
+    (Touch(330, 146, 20), 330, 133),
+  )
+
+  expect Screen(phone, mail()).resolve(touch) == hit_on(star, x, y)
+  expect without_hosts(mail()).resolve(touch) == hit_on(row, touch.center.x, touch.center.y)
+}
+
+test "it doesn't if the finger is wholly on the row, or the aim is outside the star's margin" {
+  (x, radius) = each((312, 9), (307, 20), (321, 0))
+  expect Screen(phone, mail()).resolve(Touch(x, 126, radius)) == hit_on(row, x, 126)
+}
+
+test "it's the aim that has to be in the margin, and the finger that has to touch" {
+  screen = Screen(phone, mail())
+  expect screen.resolve(Touch(330, 148, 15), Offset { y: 8 }) == hit_on(star, 330, 133)
+  expect screen.resolve(Touch(330, 150, 15), Offset { y: 10 }) == hit_on(row, 330, 140)
+}
+
+test "a near miss of a bin, or of two guests, asks about them and then the row" {
+  (x, expected) = each((372, [bin, row][..]), (345, [star, bin, row][..]))
+  screen = Screen(phone, mail())
+  :magnify(magnifier) = screen.resolve(Touch(x, 126, 15)) else panic("the row gives way")
+  expect magnifier.contenders == expected
+  expect without_hosts(mail()).resolve(Touch(x, 126, 15)) == hit_on(row, x, 126)
+
+  for target in expected {
+    images = screen.exposed_parts(target).map(part => magnifier.to_view(part))
+    spots = images.flat_map(image => points_of(image))
+    expect not spots.is_empty()
+    for spot in spots {
+      expect screen.retry(magnifier, Touch(spot.x, spot.y, 0))?.target == target
+    }
+  }
+}
+
+fn chip_with_cross() -> List<Target> { [box(100, 300, 54, 26), box(136, 307, 12, 12, host: 0)] }
+
+test "a chip keeps its middle" {
+  screen = Screen(phone, chip_with_cross())
+  expect screen.resolve(Touch(133, 313, 15)) == hit_on(0, 133, 313)
+  expect screen.resolve(Touch(138, 302, 15)) == hit_on(0, 138, 302)
+  expect screen.resolve(Touch(139, 302, 15)) == hit_on(1, 139, 307)
+  expect screen.resolve(Touch(138, 301, 15)) == hit_on(1, 138, 307)
+}
+
+test "it keeps a quarter of min_size, rounded down" {
+  (min_size, last) = each((43, 137), (47, 138), (48, 139))
+  screen = Screen(phone, chip_with_cross(), min_size)
+  expect screen.resolve(Touch(last, 303, 15)) == hit_on(0, last, 303)
+  expect screen.resolve(Touch(last + 1, 303, 15)) == hit_on(1, last + 1, 307)
+}
+
+test "the middle is that of all that's exposed of the host, rounded down" {
+  two_boxes = Target { boxes: [Rect(100, 300, 20, 27), Rect(120, 300, 35, 27)] }
+  clipped = Target { boxes: [Rect(0, 300, 155, 90)], clip: Rect(100, 0, 300, 327) }
+  screen = Screen(phone, [each(two_boxes, clipped), chip_with_cross()[1]])
+  expect screen.resolve(Touch(138, 302, 15)) == hit_on(0, 138, 302)
+  expect screen.resolve(Touch(139, 302, 15)) == hit_on(1, 139, 307)
+}
+
+test "a card gives way to a chip, and both do to the chip's cross" {
+  screen = Screen(phone, [
+    box(10, 400, 380, 200),
+    box(30, 420, 86, 26, host: 0),
+    box(98, 427, 12, 12, host: 1),
+  ])
+
+  expect screen.resolve(Touch(60, 452, 15)) == hit_on(1, 60, 445)
+  expect screen.resolve(Touch(90, 433, 15)) == hit_on(2, 98, 433)
+  expect contenders(screen.resolve(Touch(120, 433, 15))) == [1, 2, 0]
+}
+
+test "a destructive row gives way too" {
+  targets = [box(0, 100, 400, 52, each(:ordinary, :destructive)), mail()[star]]
+  expect Screen(phone, targets).resolve(Touch(312, 126, 15)) == hit_on(star, 322, 126)
+}
+
+test "a row doesn't give way if the name is ignored, or a clip stops the star's margin" {
+  named = mail()[star]
+  other = each(
+    Target { ..named, host: 9 },
+    Target { ..named, host: star },
+    Target { ..named, host: none },
+    Target { ..named, clip: Rect(318, 100, 82, 52) },
+  )
+
+  expect Screen(phone, [mail()[row], other]).resolve(Touch(312, 126, 15)) == hit_on(row, 312, 126)
+}
+
+test "the guest that's touched has to be the one whose margin has the aim, at any of its boxes" {
+  (near, large) = (Rect(322, 118, 16, 16), Rect(250, 104, 56, 44))
+  touch = Touch(310, 126, 5)
+  two_guests = [
+    mail()[row],
+    Target { boxes: [near], host: row },
+    Target { boxes: [large], host: row },
+  ]
+  expect Screen(phone, two_guests).resolve(touch) == hit_on(row, 310, 126)
+
+  one_guest = [mail()[row], Target { boxes: [near, large], host: row }]
+  expect Screen(phone, one_guest).resolve(touch) == hit_on(1, 322, 126)
+}
+
+test "a palm misses if the guests are too far apart to magnify" {
+  targets = [box(0, 100, 400, 52), box(20, 118, 16, 16, host: 0), box(322, 118, 16, 16, host: 0)]
+  expect Screen(phone, targets).resolve(Touch(312, 126, 5000)) == :miss
 }
