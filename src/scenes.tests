@@ -1,4 +1,6 @@
 // Small generated screens, and a plain model of what shows on them, for the other tests to share.
+import random
+
 import ./geometry { Point, Rect }
 import ./target { Kind, Target }
 
@@ -41,4 +43,27 @@ pub fn painted(bounds: Rect, targets: [Target]) -> Map<Point, Int> {
   }
 
   canvas
+}
+
+// A large target with smaller ones on and around it. Most name an earlier target as their host, and
+// some give a name that's ignored.
+pub fn nested_targets(edit rng: random.Rng) -> List<Target> {
+  kinds = [Kind.ordinary, :ordinary, :ordinary, :ordinary, :destructive, :destructive, :inert]
+  count = rng.between(2, 7)
+  List.filled_by(count, i => Target {
+    boxes: List.filled_by(rng.between(1, 2), _ => random_box(edit rng, 22 / (i + 1))),
+    layer: if rng.below(8) == 0 { rng.between(-1, 1) } else { 0 },
+    clip: if rng.below(8) == 0 { random_box(edit rng, 16) } else { none },
+    kind: kinds[rng.below(kinds.size)],
+    host: if i > 0 and rng.below(6) > 0 { rng.below(i) } else { rng.between(-1, count) },
+  })
+}
+
+fn random_box(edit rng: random.Rng, size: Int) -> Rect {
+  (width, height) = (rng.between(size / 2, size), rng.between(size / 2, size))
+  Rect(rng.between(-1, 25 - width), rng.between(-1, 25 - height), width, height)
+}
+
+pub fn without_hosts(targets: [Target]) -> List<Target> {
+  targets.map(target => Target { ..target, host: none })
 }

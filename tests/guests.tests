@@ -1,6 +1,9 @@
 // Small controls that name the row, chip or card that they sit on.
-import touchtargets { Hit, Kind, Offset, Outcome, Point, Rect, Screen, Target, Touch }
-import /src/scenes { points_of }
+import random
+import touchtargets { Habit, Hit, Kind, Offset, Outcome, Point, Rect, Screen, Target, Touch }
+import /src/geometry { bounding_box }
+import /src/hosts { host_of }
+import /src/scenes { nested_targets, points_of, small_screen, without_hosts }
 
 const phone = Rect(0, 0, 400, 800)
 
@@ -21,9 +24,7 @@ fn contenders(outcome: Outcome) -> List<Size> {
   if outcome is :magnify(magnifier) { magnifier.contenders } else { [] }
 }
 
-fn without_hosts(targets: [Target]) -> Screen {
-  Screen(phone, targets.map(target => Target { ..target, host: none }))
-}
+fn unnamed(targets: [Target]) -> Screen { Screen(phone, without_hosts(targets)) }
 
 const row = 0
 const star = 1
@@ -40,7 +41,7 @@ fn mail() -> List<Target> {
 
 test "a finger on the edge of a star gets it, with no magnifier for the row" {
   expect Screen(phone, mail()).resolve(Touch(322, 118, 20)) == hit_on(star, 322, 118)
-  expect contenders(without_hosts(mail()).resolve(Touch(322, 118, 20))) == [row, star]
+  expect contenders(unnamed(mail()).resolve(Touch(322, 118, 20))) == [row, star]
 }
 
 test "a destructive guest gets no such help" {
@@ -60,7 +61,7 @@ test "a guest's hosts stand aside at any depth, and other targets don't" {
   chip = box(97, 426, 14, 14, host: 0)
   cross = box(98, 427, 12, 12, host: 1)
   touch = Touch(98, 427, 20)
-  expect contenders(without_hosts([card, chip, cross]).resolve(touch)) == [2, 0]
+  expect contenders(unnamed([card, chip, cross]).resolve(touch)) == [2, 0]
   expect Screen(phone, [card, chip, cross]).resolve(touch) == hit_on(2, 98, 427)
 
   neighbor = box(85, 427, 12, 12, host: each(0, none))
@@ -92,7 +93,7 @@ test "a row gives way to a near miss of its star, even one that overlaps the nex
   )
 
   expect Screen(phone, mail()).resolve(touch) == hit_on(star, x, y)
-  expect without_hosts(mail()).resolve(touch) == hit_on(row, touch.center.x, touch.center.y)
+  expect unnamed(mail()).resolve(touch) == hit_on(row, touch.center.x, touch.center.y)
 }
 
 test "it doesn't if the finger is wholly on the row, or the aim is outside the star's margin" {
@@ -111,7 +112,7 @@ test "a near miss of a bin, or of two guests, asks about them and then the row" 
   screen = Screen(phone, mail())
   :magnify(magnifier) = screen.resolve(Touch(x, 126, 15)) else panic("the row gives way")
   expect magnifier.contenders == expected
-  expect without_hosts(mail()).resolve(Touch(x, 126, 15)) == hit_on(row, x, 126)
+  expect unnamed(mail()).resolve(Touch(x, 126, 15)) == hit_on(row, x, 126)
 
   for target in expected {
     images = screen.exposed_parts(target).map(part => magnifier.to_view(part))
@@ -194,4 +195,58 @@ test "the guest that's touched has to be the one whose margin has the aim, at an
 test "a palm misses if the guests are too far apart to magnify" {
   targets = [box(0, 100, 400, 52), box(20, 118, 16, 16, host: 0), box(322, 118, 16, 16, host: 0)]
   expect Screen(phone, targets).resolve(Touch(312, 126, 5000)) == :miss
+}
+
+// These are rules 10 to 12 in NOTES.md, and that only a first try looks at hosts.
+test "on varied screens, naming hosts does no harm" {
+  var rng = random.new(1), changed = 0, middles = 0
+  for _ in 0..2000 {
+    (targets, min_size) = (nested_targets(edit rng), rng.between(0, 24))
+    named = Screen(small_screen, targets, min_size)
+    plain = Screen(small_screen, without_hosts(targets), min_size)
+    for _ in 0..10 {
+      touch = Touch(rng.between(3, 20), rng.between(3, 20), rng.between(0, 8))
+      offset = Offset { x: rng.between(-3, 3), y: rng.between(-3, 3) }
+      (outcome, before) = (named.resolve(touch, offset), plain.resolve(touch, offset))
+      changed += Int(outcome != before)
+      if outcome is :hit(hit) and targets[hit.target].kind is :destructive {
+        expect outcome == before
+      }
+
+      aim = Point(touch.center.x - offset.x, touch.center.y - offset.y)
+      if before is :hit(hit) and is_on_middle(aim, plain.exposed_parts(hit.target), min_size) {
+        middles += 1
+        expect outcome == before
+      }
+
+      if not touches_a_guest(touch, named, targets) { expect outcome == before }
+
+      :magnify(magnifier) = outcome else continue
+      expect named.retry(magnifier, touch, offset) == plain.retry(magnifier, touch, offset)
+      var habit = Habit(), plain_habit = Habit()
+      target = magnifier.contenders[0]
+      named.learn(edit habit, touch, target)
+      plain.learn(edit plain_habit, touch, target)
+      expect habit.offset() == plain_habit.offset()
+      expect named.exposed_parts(target) == plain.exposed_parts(target)
+    }
+  }
+
+  expect changed > 1000 and middles > 1000
+}
+
+fn is_on_middle(aim: Point, parts: [Rect], min_size: Int) -> Bool {
+  extent = bounding_box(parts)
+  parts.any(part => part.has(aim))
+    and (aim.x - (extent.left + extent.right) / 2).abs() <= min_size / 4
+    and (aim.y - (extent.top + extent.bottom) / 2).abs() <= min_size / 4
+}
+
+fn touches_a_guest(touch: Touch, screen: Screen, targets: [Target]) -> Bool {
+  for index in 0..targets.size {
+    is_touched = screen.exposed_parts(index).any(part => touch.overlaps(part))
+    if is_touched and host_of(targets, index) is not none { return true }
+  }
+
+  false
 }
