@@ -23,7 +23,7 @@ pub fn is_in_margin(point: Point, layout: Layout, patch: Patch, min_size: Length
 // Whether the point would be in the patch's margin if that space were free. What's exposed of it is
 // measured as a whole, so a large target that's mostly hidden counts as small. But the margin
 // follows the parts, so there's none beside a stretch that's hidden.
-pub fn would_grow_to(point: Point, layout: Layout, patch: Patch, min_size: Length) -> Bool {
+pub inline fn would_grow_to(point: Point, layout: Layout, patch: Patch, min_size: Length) -> Bool {
   proved require patch.owner < layout.targets.size, has_none_empty(patch.parts)
   claim every box: Rect {
     if is_patch_of(patch, box, layout.bounds, layout.targets) {

@@ -14,9 +14,9 @@ pub fn first_try(layout: Layout, touch: Touch, offset: Offset, min_size: Length)
 
 // Returns none if hosts make no difference to this touch.
 fn choice_by_hosts(layout: Layout, touch: Touch, offset: Offset, min_size: Length) -> Choice? {
+  if not layout.names_hosts or not layout.bounds.has(touch.center) { return none }
   touched = touched_guests(layout, touch)
-  if touched.is_empty() or not layout.bounds.has(touch.center) { return none }
-  if enclosing_target(layout, touch) is not none { return none }
+  if touched.is_empty() or enclosing_target(layout, touch) is not none { return none }
   aim = aimed(touch, offset, layout.bounds)
   under_aim = try layout.target_at(aim.center)
 

@@ -13,8 +13,10 @@ pub type Layout {
   pub readonly bounds: Rect,
   pub readonly targets: List<Target>,
   pub readonly patches: List<Patch>,
+  pub readonly names_hosts: Bool,  // If this is false, a touch needn't look for guests.
 }
   claim every patch in @patches { patch.owner < @targets.size and has_none_empty(patch.parts) }
+  claim @names_hosts == any patch in @patches { @targets[patch.owner].host is not none }
 
   // The patches hold all that's exposed, and nothing else.
   claim every patch in @patches {
@@ -61,7 +63,8 @@ pub fn Layout.new(bounds: Rect, take targets: List<Target>) -> Layout {
     patches.push(Patch { owner: frame.owner, parts: uncovered(frame, frames, targets) })
   }
 
-  Layout { bounds, targets, patches }
+  names_hosts = patches.any(patch => targets[patch.owner].host is not none)
+  Layout { bounds, targets, patches, names_hosts }
 }
 
 // Returns the index of the target that's exposed at this point, even if it's inert.

@@ -70,7 +70,8 @@ pub fn candidates(layout: Layout, touch: Touch, aim: Touch, min_size: Length) ->
 }
 
 // Returns none if the patch is out of reach. `is_enlarged` says whether the aim is in its margin.
-pub fn candidate_for(
+// It's inline because it runs for every patch, and most are out of reach.
+pub inline fn candidate_for(
   patch: Patch,
   is_enlarged: Bool,
   layout: Layout,

@@ -22,6 +22,15 @@ fn lattice(strips: Size) -> List<Target> {
   [box(0, 0, 4000, 2000)] + across + down
 }
 
+// Has each target but the first name the first as its host, or else the one before it.
+fn hosted(take targets: List<Target>, is_chain: Bool) -> List<Target> {
+  for i in 1..targets.size {
+    targets[i].host = if is_chain { i - 1 } else { 0 }
+  }
+
+  targets
+}
+
 // Each scene ends with a button in front of the rest, which a touch at its middle has to choose.
 fn time(scene: Str, take targets: List<Target>) {
   button = targets.size
@@ -49,6 +58,11 @@ fn main() {
   time("1,000 icons on a background", background + icons(1000))
   time("10,000 icons on a background", background + icons(10_000))
   time("a list of 1,000,000 rows", List.filled_by(1_000_000, i => box(0, 18 * i, 4000, 18)))
-  time("10,000 stacked cards", List.filled_by(10_000, i => box(i / 10, i / 20, 900, 900)))
+  cards = List.filled_by(10_000, i => box(i / 10, i / 20, 900, 900))
+  time("10,000 stacked cards", cards)
   time("400 by 400 crossing strips", lattice(400))
+  time("1,000 guests of a background", hosted(background + icons(1000), is_chain: false))
+  time("10,000 guests of a background", hosted(background + icons(10_000), is_chain: false))
+  time("10,000 icons, each a guest of the last", hosted(background + icons(10_000), is_chain: true))
+  time("10,000 cards, each a guest of the last", hosted(cards, is_chain: true))
 }
