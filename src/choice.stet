@@ -76,6 +76,51 @@ pub fn choose(layout: Layout, touch: Touch, offset: Offset, min_size: Length) ->
 // Lets the scores decide among these candidates.
 pub fn decide(all: [Candidate], layout: Layout, aim: Point) -> Choice {
   proved require every candidate in all { candidate.target < layout.targets.size }
+  claim (result is :nothing) == all.is_empty()
+  claim if result is :sure(hit) {
+    hit.target == best_of(all).target and hit.point == best_of(all).point
+  }
+
+  claim if not all.is_empty() and layout.targets[best_of(all).target].kind is :ordinary {
+    (result is :sure(_)) == every candidate in all {
+      if candidate.score >= 0.7 * best_of(all).score { candidate.target == best_of(all).target }
+    }
+  }
+
+  claim if result is :sure(hit) {
+    any candidate in all {
+      candidate.target == hit.target
+        and candidate.point == hit.point
+        and if layout.targets[hit.target].kind is :destructive { candidate.is_pressed }
+    }
+  }
+
+  claim if result is :sure(hit)
+      and layout.targets[hit.target].kind is :destructive
+      and all.any(candidate => candidate.point == aim) {
+    any candidate in all { candidate.point == aim and candidate.target == hit.target }
+  }
+
+  claim if result is :unsure(contenders) {
+    every contender in contenders {
+      any candidate in all { identical(candidate, contender) }
+    }
+  }
+
+  claim if result is :unsure(contenders) {
+    any contender in contenders {
+      contender.target != contenders[0].target
+        or layout.targets[contender.target].kind is :destructive
+    }
+  }
+
+  claim if result is :unsure(contenders)
+      and layout.targets[contenders[0].target].kind is :destructive
+      and all.any(candidate => candidate.point == aim) {
+    any contender in contenders, candidate in all {
+      candidate.point == aim and candidate.target == contender.target
+    }
+  }
 
   contenders = contenders_among(all, layout, aim)
   best = contenders.first() else return :nothing
@@ -145,6 +190,7 @@ fn contenders_among(all: [Candidate], layout: Layout, aim: Point) -> List<Candid
 // Returns the best candidate and those that come close to it, best first.
 pub fn front_runners(all: [Candidate]) -> List<Candidate> {
   claim result.is_empty() == all.is_empty()
+  claim if not all.is_empty() { identical(result[0], best_of(all)) }
   claim every runner in result {
     any candidate in all { identical(candidate, runner) }
   }
@@ -160,6 +206,67 @@ pub fn front_runners(all: [Candidate]) -> List<Candidate> {
   ranked = all.sorted_by(candidate => -candidate.score)
   best = ranked.first() else return []
   [best] + ranked[1..].filter(candidate => candidate.score >= rival_share * best.score)
+}
+
+// The earliest candidate with the highest score.
+pub spec fn best_of(all: [Candidate]) -> Candidate {
+  require not all.is_empty()
+
+  all.sorted_by(candidate => -candidate.score)[0]
+}
+
+// Leaving out other candidates doesn't change which is best, even in a tie, as the sort is stable.
+pub proof fn best_stays_best(all: [Candidate], is_kept: fn(Candidate) -> Bool) {
+  claim if not all.is_empty() and is_kept(best_of(all)) {
+    not all.filter(is_kept).is_empty() and identical(best_of(all.filter(is_kept)), best_of(all))
+  }
+
+  if all.is_empty() or not is_kept(best_of(all)) { return }
+  best_is_first(all)
+  prove every at in 0..all.size {
+    if is_first_best(all, at) { identical(best_of(all.filter(is_kept)), best_of(all)) }
+  } by {
+    spec earlier = all[..at].filter(is_kept)
+    spec later = all[at + 1..].filter(is_kept)
+    spec kept = all.filter(is_kept)
+    prove identical(all[at], best_of(all))
+    prove identical(all, all[..at] + [all[at]] + all[at + 1..])
+    prove identical(kept, earlier + [all[at]] + later)
+    prove every other in earlier { outranks(all[at], other) }
+    prove every other in later { not outranks(other, all[at]) }
+    prove is_first_best(kept, earlier.size)
+    best_is_first(kept)
+  }
+}
+
+proof fn best_is_first(all: [Candidate]) {
+  require not all.is_empty()
+  claim any at in 0..all.size { is_first_best(all, at) and identical(all[at], best_of(all)) }
+  claim every at in 0..all.size {
+    if is_first_best(all, at) { identical(all[at], best_of(all)) }
+  }
+
+  spec best = best_of(all)
+  prove any candidate in all { identical(candidate, best) }
+  prove every candidate in all { not outranks(candidate, best) }
+  prove any at in 0..all.size {
+    identical(all[at], best) and every other in 0..at { not (all[other].score >= best.score) }
+  }
+
+  prove any at in 0..all.size {
+    identical(all[at], best) and every other in 0..at { outranks(best, all[other]) }
+  }
+}
+
+spec fn is_first_best(all: [Candidate], at: Int) -> Bool {
+  0 <= at < all.size and every other in 0..all.size {
+    if other < at { outranks(all[at], all[other]) } else { not outranks(all[other], all[at]) }
+  }
+}
+
+// A sort puts a NaN last.
+spec fn outranks(a: Candidate, b: Candidate) -> Bool {
+  a.score > b.score or (b.score.is_nan() and not a.score.is_nan())
 }
 
 // What has to be true of any target that's returned.

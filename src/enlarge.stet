@@ -81,6 +81,14 @@ pub spec fn is_enlarged_to(point: Point, layout: Layout, index: Int, min_size: I
     and any box in layout.targets[index].boxes { is_near(point, layout, index, box, min_size) }
 }
 
+// The same, if that space were free.
+pub spec fn would_be_enlarged_to(point: Point, layout: Layout, index: Int, min_size: Int) -> Bool {
+  0 <= index < layout.targets.size
+    and is_inside(point, layout.bounds)
+    and (if layout.targets[index].clip is some(clip) { is_inside(point, clip) })
+    and any box in layout.targets[index].boxes { is_near(point, layout, index, box, min_size) }
+}
+
 // Whether the target may spread over this point.
 pub spec fn is_free(point: Point, layout: Layout, index: Int) -> Bool {
   0 <= index < layout.targets.size

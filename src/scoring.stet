@@ -78,7 +78,13 @@ pub inline fn candidate_for(
   touch: Touch,
   aim: Touch,
 ) -> Candidate? {
-  proved require patch.owner < layout.targets.size
+  proved require layout.patches.has(patch)
+  claim if result is some(candidate) {
+    candidate.target == patch.owner
+      and layout.exposes(patch.owner, candidate.point)
+      and is_corrected(candidate.point, aim.center, layout, patch.owner)
+      and if candidate.is_pressed { is_touching(touch, layout, patch.owner) }
+  }
 
   point = try nearest_in(patch.parts, aim.center)
   is_touched = overlaps_any(touch, patch.parts)
