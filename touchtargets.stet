@@ -8,11 +8,14 @@ pub module
 must not panic
 
 import ./src/choice {
-  is_aimed_at, is_fair, is_safe, is_wholly_on, reaches, reaches_only, respects_aim,
+  Choice, choose, is_aimed_at, is_fair, is_safe, is_wholly_on, reaches, reaches_only, respects_aim,
 }
-import ./src/first_try { first_try }
+import ./src/first_try {
+  first_try, gives_way, hosts_matter, is_aimed_at_middle, is_favored, is_touched_guest,
+}
 import ./src/geometry { is_in_any, is_inside, is_within }
 import ./src/habit { is_modest, is_toward_slip, learn }
+import ./src/hosts { has_host, sits_on }
 import ./src/layout { Layout }
 import ./src/magnifier { magnify }
 import ./src/scoring { is_touching }
@@ -93,7 +96,64 @@ pub fn Screen.resolve(self, touch: Touch, offset: Offset = Offset {}) -> Outcome
     }
   }
 
-  match first_try(@layout, touch, offset, @min_size) {
+  // A host that gives way is never the hit, but it's always offered in a magnifier.
+  claim every host in 0..@layout.targets.size {
+    if gives_way(touch, offset, @layout, host, @min_size) {
+      match result {
+        :hit(hit) => is_touched_guest(touch, @layout, hit.target, host)
+          and @layout.targets[hit.target].kind is :ordinary
+        :magnify(magnifier) => magnifier.contenders.has(host)
+          and every index in magnifier.contenders {
+            index == host or is_touched_guest(touch, @layout, index, host)
+          }
+        :miss => true
+      }
+    }
+  }
+
+  claim every guest in 0..@layout.targets.size {
+    if is_favored(touch, offset, @layout, guest, @min_size) {
+      match result {
+        :hit(hit) => not sits_on(@layout.targets, guest, hit.target)
+        :magnify(magnifier) => every index in magnifier.contenders {
+          not sits_on(@layout.targets, guest, index)
+        }
+        :miss => true
+      }
+    }
+  }
+
+  // The rest compare the answer with that of `choose`, which takes no account of hosts.
+  spec plain = choose(@layout, touch, offset, @min_size)
+  claim hosts_matter(touch, offset, @layout, @min_size)
+    or identical(result, @outcome_of(plain, touch))
+
+  // These are rules 10, 11 and 12 in NOTES.md.
+  claim if result is :hit(hit) and @layout.targets[hit.target].kind is :destructive {
+    plain is :sure(same) and same == hit
+  }
+
+  claim if choose(@layout, touch, offset, @min_size) returns before {
+    if before is :sure(hit) and is_aimed_at_middle(touch, offset, @layout, hit.target, @min_size) {
+      result is :hit(same) and same == hit
+    }
+  }
+
+  claim if every index in 0..@layout.targets.size {
+    not (has_host(@layout.targets, index) and is_touching(touch, @layout, index))
+  } {
+    identical(result, @outcome_of(plain, touch))
+  }
+
+  @outcome_of(first_try(@layout, touch, offset, @min_size), touch)
+}
+
+fn Screen.outcome_of(self, choice: Choice, touch: Touch) -> Outcome {
+  proved require if choice is :unsure(contenders) {
+    every contender in contenders { is_inside(contender.point, @layout.bounds) }
+  }
+
+  match choice {
     :sure(hit) => :hit(hit)
     :nothing => :miss
     :unsure(contenders) => {

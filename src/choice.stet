@@ -63,6 +63,11 @@ pub fn choose(layout: Layout, touch: Touch, offset: Offset, min_size: Length) ->
     }
   }
 
+  claim if is_inside(touch.center, layout.bounds) and enclosing_target(layout, touch) is none {
+    spec at = aimed(touch, offset, layout.bounds)
+    identical(result, decide(candidates(layout, touch, at, min_size), layout, at.center))
+  }
+
   if not layout.bounds.has(touch.center) { return :nothing }
   aim = aimed(touch, offset, layout.bounds)
   if enclosing_target(layout, touch) is some(target) {

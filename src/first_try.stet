@@ -5,7 +5,7 @@ import ./choice {
   is_aimed_at, is_fair, is_safe, is_wholly_on, reaches, reaches_only, respects_aim,
 }
 import ./enlarge { would_be_enlarged_to, would_grow_to }
-import ./geometry { Length, Point, Rect, bounding_box, is_inside, is_within }
+import ./geometry { Length, Point, Rect, bounding_box, is_in_any, is_inside, is_within }
 import ./hosts { has_host, host_of, is_guest_of, sits_on }
 import ./layout { Layout, Patch }
 import ./scoring {
@@ -15,6 +15,29 @@ import ./touch { Offset, Touch, aim_of, aimed, overlaps_any }
 
 pub fn first_try(layout: Layout, touch: Touch, offset: Offset, min_size: Length) -> Choice {
   claim keeps_the_rules(result, touch, offset, layout, min_size)
+  claim every host in 0..layout.targets.size {
+    if gives_way(touch, offset, layout, host, min_size) {
+      is_for_guests(result, touch, layout, host)
+    }
+  }
+
+  claim every guest in 0..layout.targets.size {
+    if is_favored(touch, offset, layout, guest, min_size) {
+      leaves_out_hosts(result, layout, guest)
+    }
+  }
+
+  spec plain = choose(layout, touch, offset, min_size)
+  claim hosts_matter(touch, offset, layout, min_size) or identical(result, plain)
+  claim if result is :sure(hit) and layout.targets[hit.target].kind is :destructive {
+    identical(result, plain)
+  }
+
+  claim if choose(layout, touch, offset, min_size) returns before {
+    if before is :sure(hit) and is_aimed_at_middle(touch, offset, layout, hit.target, min_size) {
+      result is :sure(same) and same == hit
+    }
+  }
 
   choice_by_hosts(layout, touch, offset, min_size) else choose(layout, touch, offset, min_size)
 }
@@ -22,6 +45,24 @@ pub fn first_try(layout: Layout, touch: Touch, offset: Offset, min_size: Length)
 // Returns none if hosts make no difference to this touch.
 fn choice_by_hosts(layout: Layout, touch: Touch, offset: Offset, min_size: Length) -> Choice? {
   claim if result is some(choice) { keeps_the_rules(choice, touch, offset, layout, min_size) }
+  claim (result is not none) == hosts_matter(touch, offset, layout, min_size)
+  claim if result is some(choice) {
+    every index in 0..layout.targets.size {
+      (if gives_way(touch, offset, layout, index, min_size) {
+        is_for_guests(choice, touch, layout, index)
+      })
+        and if is_favored(touch, offset, layout, index, min_size) {
+          leaves_out_hosts(choice, layout, index)
+        }
+    }
+  }
+
+  claim if result is some(:sure(hit)) { layout.targets[hit.target].kind is :ordinary }
+  claim if result is some(choice)
+      and choose(layout, touch, offset, min_size) is :sure(hit)
+      and is_aimed_at_middle(touch, offset, layout, hit.target, min_size) {
+    choice is :sure(same) and same == hit
+  }
 
   if not layout.names_hosts or not layout.bounds.has(touch.center) { return none }
   touched = touched_guests(layout, touch)
@@ -29,10 +70,19 @@ fn choice_by_hosts(layout: Layout, touch: Touch, offset: Offset, min_size: Lengt
   aim = aimed(touch, offset, layout.bounds)
   under_aim = try layout.target_at(aim.center)
 
-  // A guest that's touched competes with all its boxes, as any target does.
-  guests = layout.patches.filter(patch => {
-    touched.has(patch.owner) and is_guest_of(layout.targets, patch.owner, under_aim)
-  })
+  guests = patches_on(under_aim, touched, layout)
+
+  prove every index in 0..layout.targets.size { not is_wholly_on(touch, layout, index) }
+  prove every index in 0..layout.targets.size {
+    if layout.exposes(index, aim.center) { index == under_aim }
+  }
+
+  prove every patch in guests { is_touched_guest(touch, layout, patch.owner, under_aim) }
+  prove guests.any(patch => would_grow_to(aim.center, layout, patch, min_size))
+    == any guest in 0..layout.targets.size {
+      is_touched_guest(touch, layout, guest, under_aim)
+        and would_be_enlarged_to(aim.center, layout, guest, min_size)
+    }
 
   if guests.any(patch => would_grow_to(aim.center, layout, patch, min_size))
       and not is_at_middle(aim.center, layout, under_aim, min_size) {
@@ -139,9 +189,44 @@ fn touched_guests(layout: Layout, touch: Touch) -> Set<Size> {
   touched
 }
 
+// Returns the patches of the host's own guests among these. A guest competes with all its boxes, as
+// any target does.
+fn patches_on(host: Size, guests: Set<Size>, layout: Layout) -> List<Patch> {
+  proved require host < layout.targets.size
+  claim every patch in result {
+    layout.patches.has(patch)
+      and guests.has(patch.owner)
+      and sits_on(layout.targets, patch.owner, host)
+  }
+
+  claim every patch in layout.patches {
+    if guests.has(patch.owner) and sits_on(layout.targets, patch.owner, host) { result.has(patch) }
+  }
+
+  layout.patches.filter(patch => {
+    guests.has(patch.owner) and is_guest_of(layout.targets, patch.owner, host)
+  })
+}
+
 // A host keeps its middle, or a short chip would be swallowed by the margin of its cross.
 fn is_at_middle(aim: Point, layout: Layout, host: Size, min_size: Length) -> Bool {
-  extent = bounding_box(layout.exposed_parts(host))
+  proved require layout.exposes(host, aim)
+  claim result == is_near_middle(aim, layout, host, min_size)
+
+  parts = layout.exposed_parts(host)
+  extent = bounding_box(parts)
+  prove is_in_any(aim, parts)
+  prove every part in parts {
+    part.is_empty()
+      or (is_in_any(Point { x: part.left, y: part.top }, parts)
+        and is_in_any(Point { x: part.right - 1, y: part.bottom - 1 }, parts))
+  }
+
+  prove holds_all(extent, layout, host)
+  prove every outer: Rect {
+    if holds_all(outer, layout, host) { is_within(extent, outer) }
+  }
+
   (aim.x - (extent.left + extent.width() / 2)).abs() <= min_size / 4
     and (aim.y - (extent.top + extent.height() / 2)).abs() <= min_size / 4
 }
@@ -234,6 +319,114 @@ spec fn is_among(target: Int, point: Point, patches: [Patch], aim: Point, layout
   layout.exposes(target, point)
     and is_corrected(point, aim, layout, target)
     and any patch in patches { patch.owner == target }
+}
+
+// Whether either rule for hosts applies to this touch.
+pub spec fn hosts_matter(touch: Touch, offset: Offset, layout: Layout, min_size: Int) -> Bool {
+  any index in 0..layout.targets.size {
+    gives_way(touch, offset, layout, index, min_size)
+      or is_favored(touch, offset, layout, index, min_size)
+  }
+}
+
+// Whether the aim is on the host, away from its middle, and in the would-be margin of a guest that
+// the finger touches.
+pub spec fn gives_way(
+  touch: Touch,
+  offset: Offset,
+  layout: Layout,
+  host: Int,
+  min_size: Int,
+) -> Bool {
+  aim = aim_of(touch, offset, layout.bounds).center
+  is_in_doubt(touch, layout)
+    and layout.exposes(host, aim)
+    and not is_near_middle(aim, layout, host, min_size)
+    and any guest in 0..layout.targets.size {
+      is_touched_guest(touch, layout, guest, host)
+        and would_be_enlarged_to(aim, layout, guest, min_size)
+    }
+}
+
+// Whether the aim is on an ordinary guest that the finger touches, and that doesn't give way
+// itself.
+pub spec fn is_favored(
+  touch: Touch,
+  offset: Offset,
+  layout: Layout,
+  guest: Int,
+  min_size: Int,
+) -> Bool {
+  is_in_doubt(touch, layout)
+    and is_aimed_at(touch, offset, layout, guest)
+    and has_host(layout.targets, guest)
+    and layout.targets[guest].kind is :ordinary
+    and is_touching(touch, layout, guest)
+    and not gives_way(touch, offset, layout, guest, min_size)
+}
+
+// Whether the touch is centered on the screen, and isn't wholly on one target.
+spec fn is_in_doubt(touch: Touch, layout: Layout) -> Bool {
+  is_inside(touch.center, layout.bounds)
+    and every index in 0..layout.targets.size { not is_wholly_on(touch, layout, index) }
+}
+
+pub spec fn is_touched_guest(touch: Touch, layout: Layout, guest: Int, host: Int) -> Bool {
+  sits_on(layout.targets, guest, host) and is_touching(touch, layout, guest)
+}
+
+// Whether the choice is an ordinary guest that's touched, or a question about the host and such
+// guests of either kind.
+spec fn is_for_guests(choice: Choice, touch: Touch, layout: Layout, host: Int) -> Bool {
+  match choice {
+    :nothing => false
+    :sure(hit) => is_touched_guest(touch, layout, hit.target, host)
+      and layout.targets[hit.target].kind is :ordinary
+    :unsure(contenders) => (any contender in contenders { contender.target == host })
+      and every contender in contenders {
+        contender.target == host or is_touched_guest(touch, layout, contender.target, host)
+      }
+  }
+}
+
+spec fn leaves_out_hosts(choice: Choice, layout: Layout, guest: Int) -> Bool {
+  match choice {
+    :nothing => false
+    :sure(hit) => not sits_on(layout.targets, guest, hit.target)
+    :unsure(contenders) => every contender in contenders {
+      not sits_on(layout.targets, guest, contender.target)
+    }
+  }
+}
+
+pub spec fn is_aimed_at_middle(
+  touch: Touch,
+  offset: Offset,
+  layout: Layout,
+  index: Int,
+  min_size: Int,
+) -> Bool {
+  is_aimed_at(touch, offset, layout, index)
+    and is_near_middle(aim_of(touch, offset, layout.bounds).center, layout, index, min_size)
+}
+
+// Whether the point is within a quarter of the minimum size of the middle of the smallest rectangle
+// that holds all that's exposed of the target.
+spec fn is_near_middle(point: Point, layout: Layout, index: Int, min_size: Int) -> Bool {
+  any extent: Rect {
+    holds_all(extent, layout, index)
+      and (every outer: Rect {
+        if holds_all(outer, layout, index) { is_within(extent, outer) }
+      })
+      and -min_size <= 4 * (point.x - extent.left - (extent.right - extent.left) / 2) <= min_size
+      and -min_size <= 4 * (point.y - extent.top - (extent.bottom - extent.top) / 2) <= min_size
+  }
+}
+
+spec fn holds_all(rect: Rect, layout: Layout, index: Int) -> Bool {
+  every point: Point {
+    if layout.exposes(index, point) { is_inside(point, rect) }
+  }
 }
 
 // What `choose` promises, which hosts mustn't undo.
