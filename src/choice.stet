@@ -235,11 +235,8 @@ pub proof fn best_stays_best(all: [Candidate], is_kept: fn(Candidate) -> Bool) {
     spec later = all[at + 1..].filter(is_kept)
     spec kept = all.filter(is_kept)
     prove identical(all[at], best_of(all))
-    prove identical(all, all[..at] + [all[at]] + all[at + 1..])
-    prove identical(kept, earlier + [all[at]] + later)
     prove every other in earlier { outranks(all[at], other) }
     prove every other in later { not outranks(other, all[at]) }
-    prove is_first_best(kept, earlier.size)
     best_is_first(kept)
   }
 }
@@ -252,15 +249,7 @@ proof fn best_is_first(all: [Candidate]) {
   }
 
   spec best = best_of(all)
-  prove any candidate in all { identical(candidate, best) }
   prove every candidate in all { not outranks(candidate, best) }
-  prove any at in 0..all.size {
-    identical(all[at], best) and every other in 0..at { not (all[other].score >= best.score) }
-  }
-
-  prove any at in 0..all.size {
-    identical(all[at], best) and every other in 0..at { outranks(best, all[other]) }
-  }
 }
 
 spec fn is_first_best(all: [Candidate], at: Int) -> Bool {

@@ -222,7 +222,6 @@ fn is_at_middle(aim: Point, layout: Layout, host: Size, min_size: Length) -> Boo
         and is_in_any(Point { x: part.right - 1, y: part.bottom - 1 }, parts))
   }
 
-  prove holds_all(extent, layout, host)
   prove every outer: Rect {
     if holds_all(outer, layout, host) { is_within(extent, outer) }
   }
@@ -295,11 +294,6 @@ fn guest_candidates(
 
   var found = List<Candidate>()
   for at, patch in guests {
-    invariant every candidate in found {
-      is_among(candidate.target, candidate.point, guests, aim.center, layout)
-        and if candidate.is_pressed { is_touching(touch, layout, candidate.target) }
-    }
-
     invariant every i in 0..at {
       if would_grow_to(aim.center, layout, guests[i], min_size)
           and not is_behind_panel(aim.center, layout, guests[i].owner) {

@@ -21,7 +21,6 @@ pub fn is_guest_of(targets: [Target], guest: Size, host: Size) -> Bool {
 
   var at = guest
   while is_in_front(targets, at, host) {
-    invariant at < targets.size and sits_on(targets, at, host) == sits_on(targets, guest, host)
     decreases (targets[at].layer - targets[host].layer, at)
 
     at = host_of(targets, at) else return false

@@ -86,6 +86,10 @@ pub inline fn candidate_for(
       and if candidate.is_pressed { is_touching(touch, layout, patch.owner) }
   }
 
+  claim if is_in_any(aim.center, patch.parts) {
+    result is some(candidate) and candidate.point == aim.center
+  }
+
   point = try nearest_in(patch.parts, aim.center)
   is_touched = overlaps_any(touch, patch.parts)
   if not (is_touched or is_enlarged or overlaps_any(aim, patch.parts)) { return none }
