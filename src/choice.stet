@@ -1,5 +1,7 @@
 // Decides among the targets that a touch may have meant.
 
+part proofs/choice
+
 import ./geometry { Length, Point, Rect, is_in_any, is_inside, nearest_in, subtract }
 import ./layout { Layout }
 import ./scoring {
@@ -218,49 +220,6 @@ pub spec fn best_of(all: [Candidate]) -> Candidate {
   require not all.is_empty()
 
   all.sorted_by(candidate => -candidate.score)[0]
-}
-
-// Leaving out other candidates doesn't change which is best, even in a tie, as the sort is stable.
-pub proof fn best_stays_best(all: [Candidate], is_kept: fn(Candidate) -> Bool) {
-  claim if not all.is_empty() and is_kept(best_of(all)) {
-    not all.filter(is_kept).is_empty() and identical(best_of(all.filter(is_kept)), best_of(all))
-  }
-
-  if all.is_empty() or not is_kept(best_of(all)) { return }
-  best_is_first(all)
-  prove every at in 0..all.size {
-    if is_first_best(all, at) { identical(best_of(all.filter(is_kept)), best_of(all)) }
-  } by {
-    spec earlier = all[..at].filter(is_kept)
-    spec later = all[at + 1..].filter(is_kept)
-    spec kept = all.filter(is_kept)
-    prove identical(all[at], best_of(all))
-    prove every other in earlier { outranks(all[at], other) }
-    prove every other in later { not outranks(other, all[at]) }
-    best_is_first(kept)
-  }
-}
-
-proof fn best_is_first(all: [Candidate]) {
-  require not all.is_empty()
-  claim any at in 0..all.size { is_first_best(all, at) and identical(all[at], best_of(all)) }
-  claim every at in 0..all.size {
-    if is_first_best(all, at) { identical(all[at], best_of(all)) }
-  }
-
-  spec best = best_of(all)
-  prove every candidate in all { not outranks(candidate, best) }
-}
-
-spec fn is_first_best(all: [Candidate], at: Int) -> Bool {
-  0 <= at < all.size and every other in 0..all.size {
-    if other < at { outranks(all[at], all[other]) } else { not outranks(all[other], all[at]) }
-  }
-}
-
-// A sort puts a NaN last.
-spec fn outranks(a: Candidate, b: Candidate) -> Bool {
-  a.score > b.score or (b.score.is_nan() and not a.score.is_nan())
 }
 
 // What has to be true of any target that's returned.

@@ -69,72 +69,34 @@ fn choice_by_hosts(layout: Layout, touch: Touch, offset: Offset, min_size: Lengt
   if touched.is_empty() or enclosing_target(layout, touch) is not none { return none }
   aim = aimed(touch, offset, layout.bounds)
   under_aim = try layout.target_at(aim.center)
-
-  guests = patches_on(under_aim, touched, layout)
-
-  prove every index in 0..layout.targets.size { not is_wholly_on(touch, layout, index) }
   prove every index in 0..layout.targets.size {
-    if layout.exposes(index, aim.center) { index == under_aim }
+    not is_wholly_on(touch, layout, index)
+      and if layout.exposes(index, aim.center) { index == under_aim }
   }
 
+  guests = patches_on(under_aim, touched, layout)
+  is_near_miss = guests.any(patch => would_grow_to(aim.center, layout, patch, min_size))
   prove every patch in guests { is_touched_guest(touch, layout, patch.owner, under_aim) }
-  prove guests.any(patch => would_grow_to(aim.center, layout, patch, min_size))
-    == any guest in 0..layout.targets.size {
-      is_touched_guest(touch, layout, guest, under_aim)
-        and would_be_enlarged_to(aim.center, layout, guest, min_size)
-    }
+  prove is_near_miss == any guest in 0..layout.targets.size {
+    is_touched_guest(touch, layout, guest, under_aim)
+      and would_be_enlarged_to(aim.center, layout, guest, min_size)
+  }
 
-  if guests.any(patch => would_grow_to(aim.center, layout, patch, min_size))
-      and not is_at_middle(aim.center, layout, under_aim, min_size) {
-    prove every patch in guests {
-      sits_on(layout.targets, patch.owner, under_aim) and is_touching(touch, layout, patch.owner)
-    }
-
+  if is_near_miss and not is_at_middle(aim.center, layout, under_aim, min_size) {
+    prove reaches(touch, offset, layout, under_aim, min_size)
     prove every patch in guests {
       patch.owner != under_aim and reaches(touch, offset, layout, patch.owner, min_size)
-    }
-
-    prove reaches(touch, offset, layout, under_aim, min_size)
-    prove every index in 0..layout.targets.size {
-      not reaches_only(touch, offset, layout, index, min_size)
-    }
-
-    prove every index in 0..layout.targets.size { not is_wholly_on(touch, layout, index) }
-    prove every index in 0..layout.targets.size {
-      if is_aimed_at(touch, offset, layout, index) { index == under_aim }
     }
 
     return give_way(under_aim, guests, layout, touch, aim, min_size)
   }
 
+  // If the aim is on an ordinary guest that's touched, its hosts stand aside.
   if not touched.has(under_aim) or layout.targets[under_aim].kind is not :ordinary { return none }
-  all = candidates(layout, touch, aim, min_size)
-  competing = all_but_hosts(all, layout, under_aim)
-  prove not sits_on(layout.targets, under_aim, under_aim)
-  prove every candidate in all {
-    if candidate.point == aim.center { candidate.target == under_aim }
-  }
-
+  competing = all_but_hosts(candidates(layout, touch, aim, min_size), layout, under_aim)
   prove reaches(touch, offset, layout, under_aim, min_size)
   prove any candidate in competing {
     candidate.point == aim.center and candidate.target == under_aim
-  }
-
-  prove every candidate in competing {
-    is_sound(candidate, layout, touch)
-      and is_fair(
-        Hit { target: candidate.target, point: candidate.point },
-        touch,
-        offset,
-        layout,
-        min_size,
-      )
-      and if candidate.point == aim.center { candidate.target == under_aim }
-  }
-
-  prove every index in 0..layout.targets.size { not is_wholly_on(touch, layout, index) }
-  prove every index in 0..layout.targets.size {
-    if is_aimed_at(touch, offset, layout, index) { index == under_aim }
   }
 
   decide(competing, layout, aim.center)
