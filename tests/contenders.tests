@@ -78,10 +78,14 @@ fn pile(edit rng: random.Rng, unit: Int) -> List<Target> {
 }
 
 test "on varied screens, the same finger can win each contender" {
-  unit = each(1, 2, 4, 8)
+  (unit, has_hosts) = (each(1, 2, 4, 8), each(false, true))
   var rng = random.new(1), contenders = 0
   for _ in 0..3000 {
-    targets = pile(edit rng, unit)
+    var targets = pile(edit rng, unit)
+    if has_hosts {
+      for i in 1..targets.size { targets[i].host = rng.below(i) }
+    }
+
     screen = Screen(phone, targets)
     for _ in 0..10 {
       touch = Touch(rng.below(120), rng.below(120), rng.between(5, 22))
