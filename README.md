@@ -35,6 +35,37 @@ A target is known by its position in your list. Coordinates are whole numbers, i
 | `layer` | A higher layer covers a lower one. Within a layer, a later target covers an earlier one. The default is 0. |
 | `clip` | Nothing shows outside this rectangle. For nested clips, pass their `intersection`. |
 | `kind` | `:ordinary`, which is the default, `:destructive`, or `:inert` for a panel or a backdrop that only covers things. |
+| `host` | The position of the target that it sits on, which then gives way to a near miss (see below). The default is none. |
+
+## A small control on a row, chip or card
+A control that sits on something tappable has no free space to grow into. Name what it sits on as its `host`, and it becomes a *guest* of that target, as do its own guests.
+
+```stet
+screen = Screen(Rect(0, 0, 400, 800), [
+  Target { boxes: [Rect(0, 100, 400, 52)] },                                // a row
+  Target { boxes: [Rect(322, 118, 16, 16)], host: 0 },                      // its star
+  Target { boxes: [Rect(354, 118, 16, 16)], host: 0, kind: :destructive },  // its bin
+])
+
+near_star = screen.resolve(Touch(312, 126, 10))  // the star, at 322, 126
+near_bin = screen.resolve(Touch(372, 126, 15))   // a magnifier, for the bin and the row
+clear = screen.resolve(Touch(312, 126, 9))       // the row, since the finger is wholly on it
+```
+
+The row gives way if the finger touches a guest and the aim is in the margin that the guest would have in free space. It keeps the area around its own middle, so a short chip isn't swallowed by its cross. And a finger that's aimed at the star's edge gets the star, with no magnifier for the row. A name is ignored if it isn't in the list, if either target is inert, or if the host isn't behind the guest. A second try takes no account of hosts.
+
+**A finger that's wholly on the row gets the row, however near the star is.** So a stylus gains little.
+
+Here's how often a simulated person gets what they meant on a list of such rows, counting second tries. They have a shake of 8 units, and a finger of radius 10 to 22 (tests/mail_rows.tests).
+
+| They mean | Without hosts | With hosts |
+|-|-|-|
+| The star | 58% (26% see a magnifier) | 98% (5% see one) |
+| The bin | 58% (26% see a magnifier) | 97% (65% see one) |
+| The row, anywhere left of the star | 100% | 96% |
+| The star, with a stylus of radius 1 | 46% | 54% |
+
+The row pays for it beside the star, where a tap that was meant for it now gets the star. That finger never got a bin that it didn't mean, in 2,000 taps for each figure.
 
 ## Calls
 | Call | What it does |
@@ -46,9 +77,9 @@ A target is known by its position in your list. Coordinates are whole numbers, i
 | `screen.exposed_parts(target)` | Returns the rectangles of a target that can be seen. |
 | `magnifier.to_view(rect)`, `magnifier.to_screen(point)` | Convert between the screen and the magnified view, as for highlighting `magnifier.contenders`. |
 
-A touch that's wholly on one target chooses it. Otherwise each target in reach is scored by how much of the finger's pressure it gets, for its size, and by how close it is. If a second one comes near the best score, you get a magnifier. You also get one if the best is destructive and the aim is on another target. NOTES.md has the finer rules.
+A touch that's wholly on one target chooses it. Otherwise each target in reach is scored by how much of the finger's pressure it gets, for its size, and by how close it is. Hosts can change which of them compete. If a second one comes near the best score, you get a magnifier. You also get one if the best is destructive and the aim is on another target. NOTES.md has the finer rules.
 
-With 1,000 targets showing, a Screen takes about 3 ms to make, and a touch about 0.02 ms. Making one grows as the square of what's showing, to about a second for 10,000. Long targets that all cross each other cost more: 500 by 500 take half a second, and 1,000 by 1,000 take six. Targets that are off the screen add little, though each second try goes through them all, which takes about 20 ms for a million (test/crowded.stet).
+With 1,000 targets showing, a Screen takes about 3 ms to make, and a touch about 0.02 ms. Making one grows as the square of what's showing, to about a second for 10,000. Long targets that all cross each other cost more: 500 by 500 take half a second, and 1,000 by 1,000 take six. Targets that are off the screen add little, though each second try goes through them all, which takes about 20 ms for a million (test/crowded.stet). Naming hosts adds little, unless they're nested thousands deep: a palm on 10,000 targets, each a guest of the one before, takes about 0.2 seconds.
 
 ## A habit believes what it's told
 The package can't know which target was meant, so a habit learns from a wrong hit just as it does from a right one. **Teach it only the hits that the person didn't undo,** as by going straight back.
@@ -67,8 +98,17 @@ These hold for every screen, touch, offset and `min_size`.
 - If an ordinary target is the only one in reach, it's chosen, unless the aim is on an inert target in front of it.
 - A hit's point is as close to the aim as any exposed point of a box that it's in.
 
+**Hosts, on a first try**
+
+All of the above hold with hosts named. Here, *the plain answer* is that of the package's own decision that takes no account of hosts. That a screen with the names left out gives that same answer is only tested.
+- A destructive target is chosen only if it's the plain answer too.
+- If the aim is on a target within a quarter of `min_size` of its middle, and the plain answer is that target, it's still chosen, at the same point.
+- A finger that touches no guest gets the plain answer. So does any touch that neither of the next two lines covers.
+- If the finger isn't wholly on one target but touches a guest, and the aim is on its host, away from the middle and in the margin that the guest would have in free space, the host isn't chosen. A hit is then an ordinary guest of it that the finger touches, and a magnifier lists the host and otherwise only guests of it that the finger touches.
+- If the finger isn't wholly on one target but touches the ordinary guest that the aim is on, and that guest doesn't give way itself, none of its hosts is chosen or listed.
+
 **A second try**
-- All of those hold, with the view for the screen and each target's magnified image for the target. The hit's point is the one that's shown at the chosen spot, so it's within the magnified region.
+- All that's listed under "A first try" holds, with the view for the screen and each target's magnified image for the target. The hit's point is the one that's shown at the chosen spot, so it's within the magnified region.
 - A destructive target that isn't one of the magnifier's contenders is chosen only if the finger itself, with no offset, is centered on what the view shows of it.
 
 **A magnifier**
@@ -86,9 +126,11 @@ These hold for every screen, touch, offset and `min_size`.
 ## What's only tested
 - The scores, and so which of several targets in reach wins, which of its boxes gets the point, and what counts as a graze.
 - When a touch gets a magnifier, and who wins a close second try. Two steps of that are proved by themselves: the one that picks rivals keeps just those with 70% of the leader's score, and the one that places a magnifier keeps every contender, and doesn't give up if their points fit in half the screen.
+- Which guest wins when a host gives way, whether that takes a magnifier, and the order of its contenders. src/first_try.tests compares those with a model.
+- That hosts change nothing in a second try, in learning or in `exposed_parts`.
 - The choice of zoom, and how much shows around the contenders.
 - That a habit does learn, and how fast.
 
-tests/contenders.tests piles up random targets, and tries to win each contender with the finger and the offset that opened the magnifier. With a radius of up to 22, it has to win them all, apart from destructive targets that show a sliver one unit thick. Those can need a smaller touch, and so can thicker slivers under a wider finger or on a smaller screen (see NOTES.md).
+tests/contenders.tests piles up random targets, with hosts and without, and tries to win each contender with the finger and the offset that opened the magnifier. With a radius of up to 22, it has to win them all, apart from destructive targets that show a sliver one unit thick. Those can need a smaller touch, and so can thicker slivers under a wider finger or on a smaller screen (see NOTES.md).
 
 tests/person.tests tries the scores and the habit together, with a simulated shaky finger that lands off center. On tightly packed links it gets the one that it meant over 95% of the time, where a plain hit test gets under 75%. On small icons that's over 98%, against under 50%. It also shows a habit going wrong on a bare list when it's taught every hit, and getting over 99% when it's taught only the right ones. The scores haven't been tuned on real people.

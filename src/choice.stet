@@ -18,7 +18,7 @@ pub data Hit { target: Size, point: Point }
 // When it's unsure, the contenders come best first.
 pub type Choice = sure(Hit) | unsure(List<Candidate>) | nothing
 
-// Takes no account of hosts.
+// This takes no account of hosts. `first_try` does, and a second try mustn't.
 pub fn choose(layout: Layout, touch: Touch, offset: Offset, min_size: Length) -> Choice {
   claim if result is :sure(hit) { is_safe(hit, layout, touch) }
   claim if result is :sure(hit) { respects_aim(hit.target, touch, offset, layout) }

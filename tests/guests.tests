@@ -124,6 +124,13 @@ test "a near miss of a bin, or of two guests, asks about them and then the row" 
   }
 }
 
+test "README.md's row gives what it says" {
+  screen = Screen(phone, mail()[..3])
+  expect screen.resolve(Touch(312, 126, 10)) == hit_on(star, 322, 126)
+  expect contenders(screen.resolve(Touch(372, 126, 15))) == [bin, row]
+  expect screen.resolve(Touch(312, 126, 9)) == hit_on(row, 312, 126)
+}
+
 fn chip_with_cross() -> List<Target> { [box(100, 300, 54, 26), box(136, 307, 12, 12, host: 0)] }
 
 test "a chip keeps its middle" {
