@@ -65,7 +65,7 @@ Here's how often a simulated person gets what they meant on a list of such rows,
 | The row, anywhere left of the star | 100% | 96% |
 | The star, with a stylus of radius 1 | 46% | 54% |
 
-The row pays for it beside the star, where a tap that was meant for it now gets the star. That finger never got a bin that it didn't mean, in 2,000 taps for each figure.
+The row pays for it beside the star, where a tap that was meant for it now gets the star. Each figure is from 2,000 taps, in which the finger never got a bin that it didn't mean.
 
 ## Calls
 | Call | What it does |
