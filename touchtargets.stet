@@ -18,6 +18,7 @@ import ./src/habit { is_modest, is_toward_slip, learn }
 import ./src/hosts { has_host, sits_on }
 import ./src/layout { Layout }
 import ./src/magnifier { magnify }
+import ./src/recent { recent_hit }
 import ./src/scoring { is_touching }
 import ./src/second_try {
   has_a_sure_spot, is_fair_in_view, is_no_surprise, is_safe_in_view, is_wholly_on_image, magnified,
@@ -54,7 +55,14 @@ pub fn Screen.new(bounds: Rect, take targets: List<Target>, min_size: Length = 4
 }
 
 // Decides what a touch meant. `offset` is how far from their aim this person tends to land.
-pub fn Screen.resolve(self, touch: Touch, offset: Offset = Offset {}) -> Outcome {
+// `recent` is the position of the target that the last tap chose, which then wins in place of a
+// magnifier that would list it. Pass it only for a moment after that tap, such as half a second.
+pub fn Screen.resolve(
+  self,
+  touch: Touch,
+  offset: Offset = Offset {},
+  recent: Int? = none,
+) -> Outcome {
   claim if not is_inside(touch.center, @layout.bounds) { result is :miss }
   claim if result is :hit(hit) { is_safe(hit, @layout, touch) }
   claim if result is :hit(hit) { respects_aim(hit.target, touch, offset, @layout) }
@@ -145,7 +153,13 @@ pub fn Screen.resolve(self, touch: Touch, offset: Offset = Offset {}) -> Outcome
     identical(result, @outcome_of(plain, touch))
   }
 
-  @outcome_of(first_try(@layout, touch, offset, @min_size), touch)
+  choice = first_try(@layout, touch, offset, @min_size)
+  if recent is some(index)
+      and recent_hit(index, choice, @layout, touch, offset, @min_size) is some(hit) {
+    return :hit(hit)
+  }
+
+  @outcome_of(choice, touch)
 }
 
 fn Screen.outcome_of(self, choice: Choice, touch: Touch) -> Outcome {

@@ -1,0 +1,81 @@
+// Taps that come just after another, with the target that it chose passed as the recent one.
+import touchtargets { Hit, Kind, Offset, Outcome, Point, Rect, Screen, Target, Touch }
+
+const phone = Rect(0, 0, 400, 800)
+
+fn box(
+  left: Int,
+  top: Int,
+  width: Int,
+  height: Int,
+  kind: Kind = :ordinary,
+  host: Int? = none,
+) -> Target {
+  Target { boxes: [Rect(left, top, width, height)], kind, host }
+}
+
+fn hit_on(target: Size, x: Int, y: Int) -> Outcome { :hit(Hit { target, point: Point(x, y) }) }
+
+fn contenders(outcome: Outcome) -> List<Size> {
+  if outcome is :magnify(magnifier) { magnifier.contenders } else { [] }
+}
+
+const up = 0
+const down = 1
+const button = 2
+
+fn arrows() -> Screen {
+  Screen(phone, [box(100, 300, 24, 14), box(100, 314, 24, 14), box(300, 300, 24, 14)])
+}
+
+test "a touch between two arrows gets the recent one, with no magnifier" {
+  touch = Touch(112, 314, 15)
+  expect contenders(arrows().resolve(touch)) == [down, up]
+  expect arrows().resolve(touch, recent: up) == hit_on(up, 112, 313)
+  expect arrows().resolve(touch, recent: down) == hit_on(down, 112, 314)
+}
+
+test "a recent target that isn't a contender, or isn't in the list, changes nothing" {
+  recent = each(button, 3, 9, -1, Int.min_value(), Int.max_value())
+  touch = Touch(112, 314, 15)
+  expect arrows().resolve(touch, recent: recent) == arrows().resolve(touch)
+}
+
+test "a hit or a miss stays as it is" {
+  expect arrows().resolve(Touch(112, 315, 15), recent: up) == hit_on(down, 112, 315)
+  expect arrows().resolve(Touch(112, 500, 15), recent: up) == :miss
+}
+
+test "the point is the recent target's closest to the aim" {
+  expect arrows().resolve(Touch(130, 314, 15), recent: up) == hit_on(up, 123, 313)
+  expect arrows().resolve(Touch(112, 320, 15), Offset { y: 6 }, up) == hit_on(up, 112, 313)
+}
+
+test "a wrapped link's point is on the line that scored best" {
+  wrapped = Target { boxes: [Rect(300, 100, 70, 18), Rect(20, 120, 60, 18)] }
+  screen = Screen(phone, [wrapped, box(20, 138, 60, 18)])
+  expect screen.resolve(Touch(50, 138, 15), recent: 0) == hit_on(0, 50, 137)
+}
+
+test "so is the point of a target that's listed only because the aim is on another of its boxes" {
+  card = Target { boxes: [Rect(100, 100, 200, 200), Rect(85, 195, 10, 10)] }
+  screen = Screen(phone, [card, box(101, 101, 250, 250, :destructive)])
+  expect contenders(screen.resolve(Touch(100, 200, 20))) == [1, 0]
+  expect screen.resolve(Touch(100, 200, 20), recent: 0) == hit_on(0, 94, 200)
+}
+
+test "a recent guest wins, and so does a recent host that gave way" {
+  (recent, x) = each((1, 115), (2, 109), (0, 120))
+  screen = Screen(phone, [
+    box(10, 400, 380, 200),
+    box(30, 420, 86, 26, host: 0),
+    box(98, 427, 12, 12, host: 1),
+  ])
+
+  expect screen.resolve(Touch(120, 433, 15), recent: recent) == hit_on(recent, x, 433)
+}
+
+test "a palm that's too wide to magnify still misses" {
+  screen = Screen(phone, [box(40, 400, 20, 20), box(340, 400, 20, 20)])
+  expect screen.resolve(Touch(200, 410, 200), recent: each(none, 0, 1)) == :miss
+}
