@@ -1,11 +1,11 @@
 // Lets the target that the last tap chose settle a first try that would open a magnifier.
 
-import ./choice { Choice, Hit }
-import ./geometry { Length }
+import ./choice { Choice, Hit, choose }
+import ./geometry { Length, Point }
 import ./layout { Layout }
 import ./magnifier { magnify }
 import ./scoring { Candidate, candidates }
-import ./touch { Offset, Touch, aimed }
+import ./touch { Offset, Touch, aimed, overlaps_any }
 
 // Returns the hit on the recent target that takes the place of `choice`, or none if that stands.
 pub fn recent_hit(
@@ -16,12 +16,51 @@ pub fn recent_hit(
   offset: Offset,
   min_size: Length,
 ) -> Hit? {
+  hit = try settle(recent, choice, layout, touch, offset, min_size)
+  if layout.targets[recent].kind is not :destructive { return hit }
+
+  // Naming hosts mustn't be what gives someone a destructive target (rule 10 in NOTES.md).
+  hit_without_hosts(recent, layout, touch, offset, min_size)
+}
+
+// Returns the hit that the recent target would get if no hosts were named.
+fn hit_without_hosts(
+  recent: Int,
+  layout: Layout,
+  touch: Touch,
+  offset: Offset,
+  min_size: Length,
+) -> Hit? {
+  plain = choose(layout, touch, offset, min_size)
+  if plain is :sure(hit) and hit.target == recent { return hit }
+  settle(recent, plain, layout, touch, offset, min_size)
+}
+
+// Returns a hit on the recent target if `choice` would open a magnifier that lists it.
+fn settle(
+  recent: Int,
+  choice: Choice,
+  layout: Layout,
+  touch: Touch,
+  offset: Offset,
+  min_size: Length,
+) -> Hit? {
   :unsure(contenders) = choice else return none
   listed = try contenders.first_where(contender => contender.target == recent)
   if magnify(contenders, layout.bounds, touch.radius, min_size) is none { return none }
-  if layout.targets[recent].kind is :destructive { return none }
   aim = aimed(touch, offset, layout.bounds)
+  if needs_asking(listed.target, layout, touch, aim.center) { return none }
   Hit { target: listed.target, point: best_box(listed, layout, touch, aim, min_size).point }
+}
+
+// However recent it is, a destructive target is never chosen if the finger doesn't touch it, or if
+// the aim is on another target that could be chosen (rules 4 and 9 in NOTES.md).
+fn needs_asking(target: Size, layout: Layout, touch: Touch, aim: Point) -> Bool {
+  if layout.targets[target].kind is not :destructive { return false }
+  if not overlaps_any(touch, layout.exposed_parts(target)) { return true }
+  layout.target_at(aim) is some(other)
+    and other != target
+    and layout.targets[other].kind is not :inert
 }
 
 // Contenders come best first, so a target's first is its best box. But one that the aim is on may

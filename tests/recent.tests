@@ -1,5 +1,6 @@
 // Taps that come just after another, with the target that it chose passed as the recent one.
 import touchtargets { Hit, Kind, Offset, Outcome, Point, Rect, Screen, Target, Touch }
+import /src/scenes { without_hosts }
 
 const phone = Rect(0, 0, 400, 800)
 
@@ -78,4 +79,53 @@ test "a recent guest wins, and so does a recent host that gave way" {
 test "a palm that's too wide to magnify still misses" {
   screen = Screen(phone, [box(40, 400, 20, 20), box(340, 400, 20, 20)])
   expect screen.resolve(Touch(200, 410, 200), recent: each(none, 0, 1)) == :miss
+}
+
+// Says whether the recent target wins. It has to be a contender, and the magnifier has to stay as
+// it is if it doesn't win.
+fn settles(targets: [Target], touch: Touch, recent: Size, offset: Offset = Offset {}) -> Bool {
+  screen = Screen(phone, targets)
+  (usual, outcome) = (screen.resolve(touch, offset), screen.resolve(touch, offset, recent))
+  expect contenders(usual).has(recent)
+  expect outcome == usual or (outcome is :hit(hit) and hit.target == recent)
+  outcome != usual
+}
+
+test "a recent destructive target wins if the finger touches it, even with a graze" {
+  bin = box(300, 100, 16, 16, :destructive)
+  expect settles([bin], Touch(308, 122, 7), 0)
+  expect settles([box(0, 0, 400, 800, :inert), bin], Touch(308, 122, 7), 1)
+  expect Screen(phone, [bin]).resolve(Touch(308, 122, 7), recent: 0) == hit_on(0, 308, 115)
+}
+
+test "it doesn't by its margin or the offset alone" {
+  bin = box(300, 100, 16, 16, :destructive)
+  expect not settles([bin], Touch(308, 122, 6), 0)
+  expect not settles([bin], Touch(308, 122, 6), 0, Offset { y: 14 })
+}
+
+test "it doesn't while the aim is on another target" {
+  targets = [
+    box(100, 300, 24, 14, :destructive),
+    box(100, 314, 24, 14, each(:ordinary, :destructive)),
+  ]
+  expect settles(targets, Touch(112, 313, 15), up)
+  expect settles(targets, Touch(112, 319, 15), up, Offset { y: 6 })
+  expect not settles(targets, Touch(112, 314, 15), up)
+  expect not settles(targets, Touch(112, 308, 15), up, Offset { y: -6 })
+}
+
+test "a near miss of a recent bin on a row still asks" {
+  targets = [box(0, 100, 400, 52), box(354, 118, 16, 16, :destructive, host: 0)]
+  expect not settles(targets, Touch(372, 126, 15), 1)
+}
+
+test "a destructive row that gave way wins only if it would with no hosts named" {
+  row = box(0, 100, 400, 52, :destructive)
+  small = [row, box(322, 118, 16, 16, host: 0), box(354, 118, 16, 16, host: 0)]
+  expect settles(small, Touch(345, 126, 15), 0)
+
+  large = [row, box(322, 102, 24, 48, host: 0), box(348, 102, 24, 48, host: 0)]
+  expect contenders(Screen(phone, without_hosts(large)).resolve(Touch(346, 126, 15))) == [1, 2]
+  expect not settles(large, Touch(346, 126, 15), 0)
 }
