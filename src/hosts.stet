@@ -30,6 +30,14 @@ pub fn is_guest_of(targets: [Target], guest: Size, host: Size) -> Bool {
   false
 }
 
+pub fn has_guest(targets: [Target], host: Size) -> Bool {
+  for guest in 0..targets.size {
+    if host_of(targets, guest) == host { return true }
+  }
+
+  false
+}
+
 // Whether the target gives a name that isn't ignored.
 pub spec fn has_host(targets: [Target], guest: Int) -> Bool {
   0 <= guest < targets.size

@@ -1,7 +1,9 @@
 // Lets the target that the last tap chose settle a first try that would open a magnifier.
 
 import ./choice { Choice, Hit, choose }
+import ./first_try { is_at_middle }
 import ./geometry { Length, Point }
+import ./hosts { has_guest }
 import ./layout { Layout }
 import ./magnifier { magnify }
 import ./scoring { Candidate, candidates }
@@ -16,11 +18,32 @@ pub fn recent_hit(
   offset: Offset,
   min_size: Length,
 ) -> Hit? {
-  hit = try settle(recent, choice, layout, touch, offset, min_size)
-  if layout.targets[recent].kind is not :destructive { return hit }
+  if choice is :sure(hit) and hit.target == recent { return none }
 
-  // Naming hosts mustn't be what gives someone a destructive target (rule 10 in NOTES.md).
+  // Naming hosts mustn't be what gives someone a destructive target, or what costs them a host at
+  // its middle (rules 10 and 11 in NOTES.md).
+  if settle(recent, choice, layout, touch, offset, min_size) is some(hit) {
+    if layout.targets[hit.target].kind is not :destructive { return hit }
+  } else if not aims_at_middle_of_host(recent, layout, touch, offset, min_size) {
+    return none
+  }
+
   hit_without_hosts(recent, layout, touch, offset, min_size)
+}
+
+fn aims_at_middle_of_host(
+  recent: Int,
+  layout: Layout,
+  touch: Touch,
+  offset: Offset,
+  min_size: Length,
+) -> Bool {
+  if not layout.names_hosts or not layout.bounds.has(touch.center) { return false }
+  aim = aimed(touch, offset, layout.bounds).center
+  target = layout.target_at(aim) else return false
+  target == recent
+    and is_at_middle(aim, layout, target, min_size)
+    and has_guest(layout.targets, target)
 }
 
 // Returns the hit that the recent target would get if no hosts were named.

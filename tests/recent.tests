@@ -129,3 +129,28 @@ test "a destructive row that gave way wins only if it would with no hosts named"
   expect contenders(Screen(phone, without_hosts(large)).resolve(Touch(346, 126, 15))) == [1, 2]
   expect not settles(large, Touch(346, 126, 15), 0)
 }
+
+// A chip on a destructive card shows only a rim around its icon. With no hosts named, a touch on
+// the rim asks about the card and the chip. With them, the card stands aside and the icon wins.
+fn rim_on_card(icon_host: Int?) -> List<Target> {
+  [
+    box(100, 100, 200, 200, :destructive),
+    box(190, 190, 22, 22, host: 0),
+    box(192, 192, 20, 20, host: icon_host),
+  ]
+}
+
+test "a recent host keeps its middle, if it would win there with no hosts named" {
+  (targets, touch) = (rim_on_card(1), Touch(191, 191, 20))
+  expect Screen(phone, targets).resolve(touch) == hit_on(2, 192, 192)
+  expect Screen(phone, without_hosts(targets)).resolve(touch, recent: 1) == hit_on(1, 191, 191)
+  expect Screen(phone, targets).resolve(touch, recent: 1) == hit_on(1, 191, 191)
+}
+
+test "that's not so away from its middle, or for a target that isn't a host" {
+  (icon_host, min_size) = each((some(1), 39), (none, 44))
+  (targets, touch) = (rim_on_card(icon_host), Touch(191, 191, 20))
+  expect Screen(phone, without_hosts(targets), min_size).resolve(touch, recent: 1)
+    == hit_on(1, 191, 191)
+  expect Screen(phone, targets, min_size).resolve(touch, recent: 1) == hit_on(2, 192, 192)
+}
