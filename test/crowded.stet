@@ -48,9 +48,26 @@ fn time(scene: Str, take targets: List<Target>) {
   Console.print(
     "{scene}: layout {built - start}, touch {(touched - built) / touches}, palm {Clock.monotonic() - touched}"
   )
+  time_recent(scene, screen)
   if not (screen.resolve(Touch(7, 7, 5)) is :hit(hit) and hit.target == button) {
     fail WrongAnswer { scene }
   }
+}
+
+// A touch that opens a magnifier has to choose its last contender instead, if that's recent.
+fn time_recent(scene: Str, screen: Screen) {
+  var slowest = 0s
+  for i in 0..touches {
+    touch = Touch(100 + i, 100 + i, 20)
+    :magnify(magnifier) = screen.resolve(touch) else continue
+    recent = magnifier.contenders[magnifier.contenders.size - 1]
+    start = Clock.monotonic()
+    outcome = screen.resolve(touch, recent: recent)
+    slowest = max(slowest, Clock.monotonic() - start)
+    if not (outcome is :hit(hit) and hit.target == recent) { fail WrongAnswer { scene } }
+  }
+
+  if slowest > 0s { Console.print("  with a recent target, at most {slowest}") }
 }
 
 fn main() {
