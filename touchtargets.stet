@@ -18,7 +18,7 @@ import ./src/habit { is_modest, is_toward_slip, learn }
 import ./src/hosts { has_host, sits_on }
 import ./src/layout { Layout }
 import ./src/magnifier { magnify }
-import ./src/recent { recent_hit }
+import ./src/recent { asks_about, is_at_middle_of_host, recent_hit, settle }
 import ./src/scoring { is_touching }
 import ./src/second_try {
   has_a_sure_spot, is_fair_in_view, is_no_surprise, is_safe_in_view, is_wholly_on_image, magnified,
@@ -104,12 +104,13 @@ pub fn Screen.resolve(
     }
   }
 
-  // A host that gives way is never the hit, but it's always offered in a magnifier.
+  // A host that gives way is only the hit if it's recent, but it's always offered in a magnifier.
   claim every host in 0..@layout.targets.size {
     if gives_way(touch, offset, @layout, host, @min_size) {
       match result {
-        :hit(hit) => is_touched_guest(touch, @layout, hit.target, host)
-          and @layout.targets[hit.target].kind is :ordinary
+        :hit(hit) => (hit.target == host and recent == host)
+          or (is_touched_guest(touch, @layout, hit.target, host)
+            and @layout.targets[hit.target].kind is :ordinary)
         :magnify(magnifier) => magnifier.contenders.has(host)
           and every index in magnifier.contenders {
             index == host or is_touched_guest(touch, @layout, index, host)
@@ -131,14 +132,13 @@ pub fn Screen.resolve(
     }
   }
 
-  // The rest compare the answer with that of `choose`, which takes no account of hosts.
-  spec plain = choose(@layout, touch, offset, @min_size)
-  claim hosts_matter(touch, offset, @layout, @min_size)
-    or identical(result, @outcome_of(plain, touch))
+  // These compare the answer with that of `choose`, which takes no account of hosts.
+  spec plain = @plain_answer(touch, offset, recent)
+  claim hosts_matter(touch, offset, @layout, @min_size) or identical(result, plain)
 
   // These are rules 10, 11 and 12 in NOTES.md.
   claim if result is :hit(hit) and @layout.targets[hit.target].kind is :destructive {
-    plain is :sure(same) and same == hit
+    plain is :hit(same) and same == hit
   }
 
   claim if choose(@layout, touch, offset, @min_size) returns before {
@@ -147,10 +147,38 @@ pub fn Screen.resolve(
     }
   }
 
+  claim if @plain_answer(touch, offset, recent) returns before {
+    if before is :hit(hit) and is_at_middle_of_host(touch, offset, @layout, hit.target, @min_size) {
+      result is :hit(same) and same.target == hit.target
+    }
+  }
+
   claim if every index in 0..@layout.targets.size {
     not (has_host(@layout.targets, index) and is_touching(touch, @layout, index))
   } {
-    identical(result, @outcome_of(plain, touch))
+    identical(result, plain)
+  }
+
+  // These are rules 13 and 14, where `usual` is the answer that knows nothing of a recent target.
+  spec usual = @outcome_of(first_try(@layout, touch, offset, @min_size), touch)
+  claim identical(result, usual)
+    or (result is :hit(hit)
+      and recent == hit.target
+      and (lists(usual, hit.target)
+        or (is_at_middle_of_host(touch, offset, @layout, hit.target, @min_size)
+          and is_favored(touch, offset, @layout, hit.target, @min_size)
+          and lists(@plain_answer(touch, offset, none), hit.target))))
+
+  // A recent contender wins, unless it's destructive and rule 4, 9 or 10 could be at stake.
+  claim every index in 0..@layout.targets.size {
+    if recent == index
+        and lists(usual, index)
+        and (@layout.targets[index].kind is :ordinary
+          or (is_touching(touch, @layout, index)
+            and respects_aim(index, touch, offset, @layout)
+            and not hosts_matter(touch, offset, @layout, @min_size))) {
+      result is :hit(hit) and hit.target == index
+    }
   }
 
   choice = first_try(@layout, touch, offset, @min_size)
@@ -162,9 +190,28 @@ pub fn Screen.resolve(
   @outcome_of(choice, touch)
 }
 
+// The answer of `choose`, which a recent target may settle. Only the claims above call this.
+fn Screen.plain_answer(self, touch: Touch, offset: Offset, recent: Int?) -> Outcome {
+  choice = choose(@layout, touch, offset, @min_size)
+  if recent is some(index)
+      and settle(index, choice, @layout, touch, offset, @min_size) is some(hit) {
+    return :hit(hit)
+  }
+
+  @outcome_of(choice, touch)
+}
+
+spec fn lists(outcome: Outcome, index: Int) -> Bool {
+  outcome is :magnify(magnifier) and any contender in magnifier.contenders { contender == index }
+}
+
 fn Screen.outcome_of(self, choice: Choice, touch: Touch) -> Outcome {
   proved require if choice is :unsure(contenders) {
     every contender in contenders { is_inside(contender.point, @layout.bounds) }
+  }
+
+  claim every index in 0..@layout.targets.size {
+    lists(result, index) == asks_about(index, choice, @layout, touch, @min_size)
   }
 
   match choice {
