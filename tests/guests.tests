@@ -2,7 +2,7 @@
 import random
 import touchtargets { Habit, Hit, Kind, Offset, Outcome, Point, Rect, Screen, Target, Touch }
 import /src/geometry { bounding_box }
-import /src/hosts { host_of }
+import /src/hosts { has_guest, host_of }
 import /src/scenes { nested_targets, points_of, small_screen, without_hosts }
 
 const phone = Rect(0, 0, 400, 800)
@@ -240,6 +240,38 @@ test "on varied screens, naming hosts does no harm" {
   }
 
   expect changed > 1000 and middles > 1000
+}
+
+test "nor does it if the same recent target is passed with them and without" {
+  var rng = random.new(2), settled = 0
+  for _ in 0..2000 {
+    (targets, min_size) = (nested_targets(edit rng), rng.between(0, 24))
+    named = Screen(small_screen, targets, min_size)
+    plain = Screen(small_screen, without_hosts(targets), min_size)
+    for _ in 0..10 {
+      touch = Touch(rng.between(3, 20), rng.between(3, 20), rng.between(0, 8))
+      offset = Offset { x: rng.between(-3, 3), y: rng.between(-3, 3) }
+      aim = Point(touch.center.x - offset.x, touch.center.y - offset.y)
+      for recent in 0..targets.size {
+        (outcome, before) =
+          (named.resolve(touch, offset, recent), plain.resolve(touch, offset, recent))
+        settled += Int(before != plain.resolve(touch, offset))
+        if outcome is :hit(hit) and targets[hit.target].kind is :destructive {
+          expect outcome == before
+        }
+
+        if before is :hit(hit)
+            and has_guest(targets, hit.target)
+            and is_on_middle(aim, plain.exposed_parts(hit.target), min_size) {
+          expect outcome == before
+        }
+
+        if not touches_a_guest(touch, named, targets) { expect outcome == before }
+      }
+    }
+  }
+
+  expect settled > 1000
 }
 
 fn is_on_middle(aim: Point, parts: [Rect], min_size: Int) -> Bool {
