@@ -67,17 +67,37 @@ Here's how often a simulated person gets what they meant on a list of such rows,
 
 The row pays for it beside the star, where a tap that was meant for it now gets the star. Each figure is from 2,000 taps, in which the finger never got a bin that it didn't mean.
 
+## Several taps on the same control
+Pass the target that the last tap chose as `recent`. If the touch would open a magnifier that lists it, you get a hit on it instead.
+
+```stet
+screen = Screen(Rect(0, 0, 400, 800), [
+  Target { boxes: [Rect(100, 300, 24, 14)] },  // an up arrow
+  Target { boxes: [Rect(100, 314, 24, 14)] },  // a down arrow
+])
+
+first = screen.resolve(Touch(112, 314, 15))             // a magnifier, for both
+again = screen.resolve(Touch(112, 314, 15), recent: 0)  // the up arrow, at 112, 313
+lower = screen.resolve(Touch(112, 315, 15), recent: 0)  // the down arrow, which was never in doubt
+```
+
+**Someone who moves to the neighbor and lands between the two gets the recent one.** So pass it only for a moment, such as half a second. The package has no clock and remembers nothing, so that's up to you.
+
+A target that isn't a contender changes nothing, and nor does a position that isn't in the list. A recent destructive target still gets its magnifier if the finger doesn't touch it, if the aim is on another target, or if it wouldn't win with no hosts named. A hit or a miss stays as it is, with one rare exception: if you aim at the middle of a recent host, and would get it with no hosts named, you get it (see NOTES.md).
+
+A simulated person with a shake of 8 units tapped that up arrow five times. A magnifier opened after the first tap in 40% of the runs without `recent`, and in under 1% with it. They got the wrong arrow on 15% of the taps without it, and 16% with it (tests/arrows.tests).
+
 ## Calls
 | Call | What it does |
 |-|-|
 | `Screen(bounds, targets, min_size)` | Works out what's exposed. Make a new one when the layout changes. Anything that shows less than `min_size` across or down is enlarged into free space. The default of 44 suits points or CSS pixels. |
-| `screen.resolve(touch, offset)` | Returns `:hit(hit)`, `:miss` or `:magnify(magnifier)`. The offset is optional, and says where the person lands: `Offset { y: 6 }` is 6 low. |
+| `screen.resolve(touch, offset, recent)` | Returns `:hit(hit)`, `:miss` or `:magnify(magnifier)`. The last two are optional. The offset says where the person lands: `Offset { y: 6 }` is 6 low. `recent` is the position of the target that the last tap chose. |
 | `screen.retry(magnifier, touch, offset)` | Decides the next touch, passed as it came. Returns a hit on the unmagnified screen, or none. A magnifier knows its contenders by position, so close it if your targets' positions in the list change. |
 | `screen.learn(edit habit, touch, target)` | Teaches a `Habit()` which target a touch meant. Teach it only the hits that the person didn't undo (see below). Pass `habit.offset()` to the two calls above. To keep it between runs, save that offset and start from `Habit(offset)`. |
 | `screen.exposed_parts(target)` | Returns the rectangles of a target that can be seen. |
 | `magnifier.to_view(rect)`, `magnifier.to_screen(point)` | Convert between the screen and the magnified view, as for highlighting `magnifier.contenders`. |
 
-A touch that's wholly on one target chooses it. Otherwise each target in reach is scored by how much of the finger's pressure it gets, for its size, and by how close it is. Hosts can change which of them compete. If a second one comes near the best score, you get a magnifier. You also get one if the best is destructive and the aim is on another target. NOTES.md has the finer rules.
+A touch that's wholly on one target chooses it. Otherwise each target in reach is scored by how much of the finger's pressure it gets, for its size, and by how close it is. Hosts can change which of them compete. If a second one comes near the best score, you get a magnifier. You also get one if the best is destructive and the aim is on another target. A recent target can take a magnifier's place. NOTES.md has the finer rules.
 
 With 1,000 targets showing, a Screen takes about 3 ms to make, and a touch about 0.02 ms. Making one grows as the square of what's showing, to about a second for 10,000. Long targets that all cross each other cost more: 500 by 500 take half a second, and 1,000 by 1,000 take six. Targets that are off the screen add little, though each second try goes through them all, which takes about 20 ms for a million (test/crowded.stet). Naming hosts adds little, unless they're nested thousands deep: a palm on 10,000 targets, each a guest of the one before, takes about 0.2 seconds.
 
@@ -87,7 +107,7 @@ The package can't know which target was meant, so a habit learns from a wrong hi
 On a list of links 18 high with nothing else to tap, a simulated steady finger that lands 12 low got the right link 29% of the time with no habit, and 5% when the habit was taught every hit. With a fifth of the taps on lone icons, it got 100%.
 
 ## What's proved
-These hold for every screen, touch, offset and `min_size`.
+These hold for every screen, touch, offset, recent target and `min_size`.
 
 **A first try**
 - A hit's point is in an exposed part of its target: inside one of its boxes, its clip and the screen, and under nothing else. So a covered target never wins. Nor does an inert one.
@@ -100,12 +120,18 @@ These hold for every screen, touch, offset and `min_size`.
 
 **Hosts, on a first try**
 
-All of the above hold with hosts named. Here, *the plain answer* is that of the package's own decision that takes no account of hosts. That a screen with the names left out gives that same answer is only tested.
+All of the above hold with hosts named. Here, *the plain answer* is that of the package's own decision that takes no account of hosts, given the same recent target. That a screen with the names left out gives that same answer is only tested.
 - A destructive target is chosen only if it's the plain answer too.
-- If the aim is on a target within a quarter of `min_size` of its middle, and the plain answer is that target, it's still chosen, at the same point.
+- If the aim is on a target within a quarter of `min_size` of its middle, and the plain answer with no recent target is that target, it's still chosen, at the same point. If it's a host, and is the plain answer only because it's recent, it's still chosen too.
 - A finger that touches no guest gets the plain answer. So does any touch that neither of the next two lines covers.
-- If the finger isn't wholly on one target but touches a guest, and the aim is on its host, away from the middle and in the margin that the guest would have in free space, the host isn't chosen. A hit is then an ordinary guest of it that the finger touches, and a magnifier lists the host and otherwise only guests of it that the finger touches.
+- If the finger isn't wholly on one target but touches a guest, and the aim is on its host, away from the middle and in the margin that the guest would have in free space, the host isn't chosen unless it's recent. Any other hit is then an ordinary guest of it that the finger touches, and a magnifier lists the host and otherwise only guests of it that the finger touches.
 - If the finger isn't wholly on one target but touches the ordinary guest that the aim is on, and that guest doesn't give way itself, none of its hosts is chosen or listed.
+
+**A recent target**
+- If none is passed, the answer is that of the decision that knows nothing of recent targets.
+- It changes an answer only to a hit on itself, and only from a magnifier that lists it. The one exception is a touch that's aimed at the middle of a recent host that's an ordinary guest too, where the plain answer with no recent target is a magnifier that lists it.
+- If a magnifier would list it, and it's ordinary, it's chosen.
+- So is a destructive one, if the finger touches it, the aim isn't on another target that could be chosen, and neither of the last two lines on hosts applies.
 
 **A second try**
 - All that's listed under "A first try" holds, with the view for the screen and each target's magnified image for the target. The hit's point is the one that's shown at the chosen spot, so it's within the magnified region.
@@ -127,6 +153,7 @@ All of the above hold with hosts named. Here, *the plain answer* is that of the 
 - The scores, and so which of several targets in reach wins, which of its boxes gets the point, and what counts as a graze.
 - When a touch gets a magnifier, and who wins a close second try. Two steps of that are proved by themselves: the one that picks rivals keeps just those with 70% of the leader's score, and the one that places a magnifier keeps every contender, and doesn't give up if their points fit in half the screen.
 - Which guest wins when a host gives way, whether that takes a magnifier, and the order of its contenders. src/first_try.tests compares those with a model.
+- Which box of a recent target gets the point, and that a recent destructive host that gave way does win if it would with no hosts named. src/recent.tests compares those with a model.
 - That hosts change nothing in a second try, in learning or in `exposed_parts`.
 - The choice of zoom, and how much shows around the contenders.
 - That a habit does learn, and how fast.
