@@ -44,7 +44,7 @@ The ticket for recent targets doesn't name rules 4 and 9 to 11 below, so they wi
 - If the aim is on an ordinary guest that the finger touches, and that doesn't itself give way, its hosts at any depth don't compete. The other targets compete as usual. A destructive guest gets no such help.
 - The zoom is a whole number from 2 to 8. Where there's room, it makes the thinnest contender as thick as `min_size` and the finger. Thickness is that of the thickest exposed part within a finger's radius of the corrected point, so the rim of a covered target counts as thin.
 - If the contenders' corrected points span more than half of the screen's width or height, as under a palm, the touch misses.
-- The caller may pass a recent target with a first try, as a position in the list. If the rules above would open a magnifier that lists it, the answer is a hit on it instead, even if it isn't the best contender, or is a host that gave way. A touch that's too wide to magnify still misses. Second tries and learning take no recent target.
+- The caller may pass a recent target with a first try, as a position in the list. If the rules above would open a magnifier that lists it, the answer is a hit on it instead, even if it isn't the best contender, or is a host that gave way. A destructive one still has to keep rules 4, 9 and 10. A touch that's too wide to magnify still misses. Second tries and learning take no recent target.
 - The point of such a hit is in the box of the recent target that scored best, even if it was listed because the aim is on another of its boxes.
 - A destructive target that shows only a sliver may need a smaller touch in a magnifier, since it can stay a graze or a close call there. On a 400-unit screen that's been seen at one unit thick for a fingertip, and at three for a thumb of radius 40, which leaves room for less zoom.
 - There's no third try. A second one ends in a target or a miss.

@@ -83,7 +83,7 @@ lower = screen.resolve(Touch(112, 315, 15), recent: 0)  // the down arrow, which
 
 **Someone who moves to the neighbor and lands between the two gets the recent one.** So pass it only for a moment, such as half a second. The package has no clock and remembers nothing, so that's up to you.
 
-A target that isn't a contender changes nothing, and nor does a position that isn't in the list. A recent destructive target still gets its magnifier if the finger doesn't touch it, if the aim is on another target, or if it wouldn't win with no hosts named. A hit or a miss stays as it is, with one rare exception: if you aim at the middle of a recent host, and would get it with no hosts named, you get it (see NOTES.md).
+A target that isn't a contender changes nothing, and nor does a position that isn't in the list. A recent destructive target still gets its magnifier if the finger doesn't touch it, if the aim is on another target that could be chosen, or if it wouldn't win with no hosts named. A hit or a miss stays as it is, with one rare exception: if you aim at the middle of a recent host, and would get it with no hosts named, you get it (see NOTES.md).
 
 A simulated person with a shake of 8 units tapped that up arrow five times. A magnifier opened after the first tap in 40% of the runs without `recent`, and in under 1% with it. They got the wrong arrow on 15% of the taps without it, and 16% with it (tests/arrows.tests).
 
