@@ -107,35 +107,38 @@ The package can't know which target was meant, so a habit learns from a wrong hi
 On a list of links 18 high with nothing else to tap, a simulated steady finger that lands 12 low got the right link 29% of the time with no habit, and 5% when the habit was taught every hit. With a fifth of the taps on lone icons, it got 100%.
 
 ## What's proved
-These hold for every screen, touch, offset, recent target and `min_size`.
+These hold for every screen, touch, offset, recent target and `min_size`. The *aim* is the touch's center less the offset, stopped at the edge of the screen. The finger *touches* a target if any of its contact is on an exposed part, with no offset or enlargement. One point is enough.
 
 **A first try**
 - A hit's point is in an exposed part of its target: inside one of its boxes, its clip and the screen, and under nothing else. So a covered target never wins. Nor does an inert one.
 - A touch that's wholly on the exposed parts of one target, which isn't inert, chooses that target. Contact that hangs off the screen doesn't count against it, but a touch that's centered off the screen misses.
-- A destructive target is chosen only if the finger itself, with no offset or enlargement, is on some exposed part of it.
-- A destructive target isn't chosen while the aim, which is the touch's center less the offset, is on an exposed part of another target that isn't inert, unless the touch is wholly on the destructive one.
-- A target is chosen only if it's in reach: the finger touches it, with or without the offset, or the aim is in the margin that your `min_size` gives it in free space.
+- A destructive target is chosen only if the finger touches it.
+- A destructive target isn't chosen while the aim is on an exposed part of another target, unless the touch is wholly on the destructive one. An inert target, such as a toolbar or a dialog's panel, gives no such protection.
+- A target is chosen only if it's *in reach*: the finger touches it, or would if it were centered on the aim, or the aim is in the margin that your `min_size` gives it in free space.
 - If an ordinary target is the only one in reach, it's chosen, unless the aim is on an inert target in front of it.
-- A hit's point is as close to the aim as any exposed point of a box that it's in.
+- A hit's point is the exposed point that's closest to the aim in one of its target's boxes. Another of its boxes may be closer.
 
 **Hosts, on a first try**
 
-All of the above hold with hosts named. Here, *the plain answer* is that of the package's own decision that takes no account of hosts, given the same recent target. That a screen with the names left out gives that same answer is only tested.
-- A destructive target is chosen only if it's the plain answer too.
-- If the aim is on a target within a quarter of `min_size` of its middle, and the plain answer with no recent target is that target, it's still chosen, at the same point. If it's a host, and is the plain answer only because it's recent, it's still chosen too.
-- A finger that touches no guest gets the plain answer. So does any touch that neither of the next two lines covers.
-- If the finger isn't wholly on one target but touches a guest, and the aim is on its host, away from the middle and in the margin that the guest would have in free space, the host isn't chosen unless it's recent. Any other hit is then an ordinary guest of it that the finger touches, and a magnifier lists the host and otherwise only guests of it that the finger touches.
-- If the finger isn't wholly on one target but touches the ordinary guest that the aim is on, and that guest doesn't give way itself, none of its hosts is chosen or listed.
+All of the above hold with hosts named. Hosts change an answer in only two cases, and never if the finger is wholly on one target or touches no guest.
+- A host *gives way* if the finger touches one of its guests, and the aim is on the host, away from its middle and in the margin that the guest would have in free space. A hit is then on an ordinary guest of it that the finger touches, or on the host if that's recent. A magnifier lists the host, and otherwise only guests of it that the finger touches.
+- If the aim is on an ordinary guest that the finger touches, and that guest doesn't give way itself, none of its hosts is chosen or listed.
+
+Even in those two cases:
+- A destructive target is chosen only if it would be with hosts ignored, given the same recent target.
+- If you aim on a target at its middle, and would get it with hosts ignored and nothing recent, you still get it, at the same point. The middle reaches a quarter of `min_size` each way. A host also keeps its middle if it would win there only by being recent.
+
+That leaving the names out gives the same answer as ignoring them is only tested.
 
 **A recent target**
-- If none is passed, the answer is that of the decision that knows nothing of recent targets.
-- It changes an answer only to a hit on itself, and only from a magnifier that lists it. The one exception is a touch that's aimed at the middle of a recent host that's an ordinary guest too, where the plain answer with no recent target is a magnifier that lists it.
+- If none is passed, none of these rules changes the answer.
+- It changes an answer only from a magnifier that lists it to a hit on it. The one exception is an ordinary target that's both a host and a guest. If you aim at its middle, it's enough that a magnifier would list it with hosts ignored.
 - If a magnifier would list it, and it's ordinary, it's chosen.
-- So is a destructive one, if the finger touches it, the aim isn't on another target that could be chosen, and neither of the last two lines on hosts applies.
+- So is a destructive one, if the finger touches it, the aim isn't on another target that could be chosen, and neither of the two cases for hosts applies.
 
 **A second try**
-- All that's listed under "A first try" holds, with the view for the screen and each target's magnified image for the target. The hit's point is the one that's shown at the chosen spot, so it's within the magnified region.
-- A destructive target that isn't one of the magnifier's contenders is chosen only if the finger itself, with no offset, is centered on what the view shows of it.
+- All that's listed under "A first try" holds, with the view for the screen and each target's magnified image for the target. The hit's point is given back on the unmagnified screen, within the magnifier's region.
+- A destructive target that isn't one of the magnifier's contenders is chosen only if the finger itself, with no offset, is centered on what the view shows of it. That can be where the first touch was, so this doesn't protect against a double tap.
 
 **A magnifier**
 - Its region and view are on the screen, and the view is exactly the region's size times the zoom.
@@ -144,14 +147,15 @@ All of the above hold with hosts named. Here, *the plain answer* is that of the 
 - While the screen stays the same, each contender has a spot where a second try of radius 0 wins it. That a wider finger can is only tested.
 
 **The rest**
-- A habit's offset doesn't change along an axis where what's exposed of the target spans more than `min_size`, or at all for a touch that's further than that from the target. Learning never takes it further than `min_size` from 0, or further out if it started beyond that.
-- Learning only moves an offset toward where the touch landed from the middle of the part that was aimed at, whichever of the target's `exposed_parts` that was. So apart from rounding, taps in the middle of a part never teach an offset.
+- A habit's offset doesn't change along an axis where what's exposed of the target spans more than `min_size`. It doesn't change at all for a touch that's centered further than that from the target.
+- Along each axis, learning never takes an offset further than `min_size` from 0, or further out if it started beyond that.
+- Learning only moves an offset toward how far the touch landed from the middle of the part that was aimed at, whichever of the target's `exposed_parts` that was. So apart from rounding, taps in the middle of a part never teach an offset.
 - `exposed_parts` returns all that's exposed of a target, and nothing else.
-- No call panics, if its numbers are in range and each `Rect(…)` ends in range too.
+- No call panics if its numbers are in range, including the right and bottom edges of each `Rect(…)`.
 
 ## What's only tested
 - The scores, and so which of several targets in reach wins, which of its boxes gets the point, and what counts as a graze.
-- When a touch gets a magnifier, and who wins a close second try. Two steps of that are proved by themselves: the one that picks rivals keeps just those with 70% of the leader's score, and the one that places a magnifier keeps every contender, and doesn't give up if their points fit in half the screen.
+- Whether a touch with several targets in reach gets a hit, a magnifier or a miss, and who wins a close second try. Two steps of that are proved by themselves. The one that picks rivals keeps just those with at least 70% of the leader's score. The one that places a magnifier keeps every contender, and doesn't give up if their points fit in half the screen's width and height. If they don't fit, the touch misses, even where a host gave way.
 - Which guest wins when a host gives way, whether that takes a magnifier, and the order of its contenders. src/first_try.tests compares those with a model.
 - Which box of a recent target gets the point, and that a recent destructive host that gave way does win if it would with no hosts named. src/recent.tests compares those with a model.
 - That hosts change nothing in a second try, in learning or in `exposed_parts`.
