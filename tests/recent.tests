@@ -91,6 +91,23 @@ fn settles(targets: [Target], touch: Touch, recent: Size, offset: Offset = Offse
   outcome != usual
 }
 
+test "a tap below an icon asks as usual if the bin beside it is recent" {
+  (icon, bin) = (0, 1)
+  screen = Screen(phone, [box(300, 100, 16, 16), box(324, 100, 16, 16, :destructive)])
+  touch = Touch(310, 125, 20)
+  expect contenders(screen.resolve(touch)) == [icon, bin]
+  expect screen.resolve(touch, recent: bin) == screen.resolve(touch)
+  expect screen.resolve(touch, recent: icon) == hit_on(icon, 310, 115)
+  expect screen.resolve(Touch(332, 108, 20), recent: each(icon, bin)) == hit_on(bin, 332, 108)
+}
+
+test "so does a tap on the edge of a recent destructive target" {
+  screen = Screen(phone, [box(100, 300, 24, 14), box(100, 314, 24, 14, :destructive)])
+  touch = Touch(112, 314, 15)
+  expect contenders(screen.resolve(touch)) == [down, up]
+  expect screen.resolve(touch, recent: down) == screen.resolve(touch)
+}
+
 test "a recent destructive target wins if the finger touches it, even with a graze" {
   bin = box(300, 100, 16, 16, :destructive)
   expect settles([bin], Touch(308, 122, 7), 0)
@@ -138,6 +155,11 @@ fn rim_on_card(icon_host: Int?) -> List<Target> {
     box(190, 190, 22, 22, host: 0),
     box(192, 192, 20, 20, host: icon_host),
   ]
+}
+
+test "a recent host doesn't take a hit from its guest, even at its own middle" {
+  screen = Screen(phone, rim_on_card(1))
+  expect screen.resolve(Touch(191, 191, 20), recent: each(none, 1)) == hit_on(2, 192, 192)
 }
 
 test "a recent host keeps its middle, if it would win there with no hosts named" {
