@@ -164,10 +164,8 @@ pub fn Screen.resolve(
   claim identical(result, usual)
     or (result is :hit(hit)
       and recent == hit.target
-      and (lists(usual, hit.target)
-        or (is_at_middle_of_host(touch, offset, @layout, hit.target, @min_size)
-          and is_favored(touch, offset, @layout, hit.target, @min_size)
-          and lists(@plain_answer(touch, offset, none), hit.target))))
+      and lists(usual, hit.target)
+      and @layout.targets[hit.target].kind is not :destructive)
 
   // A recent contender wins, unless it's destructive and rule 4, 9 or 10 could be at stake.
   claim every index in 0..@layout.targets.size {
