@@ -1,9 +1,7 @@
 # Notes
 
 ## Open questions
-The ticket for recent targets doesn't name rules 4 and 9 to 11 below, so they win where it clashes with them. Rules 10 to 12 are read with the same recent target passed, hosts or no hosts.
-- Should a recent destructive target ever settle a magnifier? It does, even on a graze, except where that would break rule 4, 9 or 10. There the magnifier still opens.
-- Should rule 11 give way to rule 14? They clash if I aim at the middle of a recent host that's itself a guest, and the magnifier that would list it with no hosts named doesn't open, or leaves it out, once its own hosts stand aside. I get that host, though the ticket says that a hit or a miss never changes. It takes an odd screen, such as a chip that shows only a thin rim, on a destructive card.
+None.
 
 ## Rules that must always hold
 1. The point that I'm given is on a part of my target that I can see.
@@ -16,10 +14,12 @@ The ticket for recent targets doesn't name rules 4 and 9 to 11 below, so they wi
 8. A magnifier never gives me a destructive target that it didn't ask about, unless my finger is centered on it.
 9. I never get a destructive target while I'm aiming at another target that I could have chosen, unless my finger is wholly on the destructive one. That holds in a magnifier too.
 10. Naming hosts never makes a first try give me a destructive target that it wouldn't have given me without them.
-11. If I aim on a host at its middle, and would get it with no hosts named, I still get it.
+11. If I aim on a host at its middle, and would get it with no hosts named and no recent target, I still get it.
 12. If my finger touches no guest, I get just what I'd get with no hosts named.
 13. If no recent target is passed, none of the rules for one applies.
-14. A recent target changes my answer only from a magnifier that lists it to a hit on it, except where rule 11 needs more.
+14. A recent target changes my answer only from a magnifier that lists it to a hit on it, and never if it's destructive.
+
+Rules 10 and 12 are read with the same recent target passed, hosts or no hosts.
 
 ## Other rules
 - The contact is every point within the radius of the center. A radius of 0 is just the center.
@@ -44,7 +44,7 @@ The ticket for recent targets doesn't name rules 4 and 9 to 11 below, so they wi
 - If the aim is on an ordinary guest that the finger touches, and that doesn't itself give way, its hosts at any depth don't compete. The other targets compete as usual. A destructive guest gets no such help.
 - The zoom is a whole number from 2 to 8. Where there's room, it makes the thinnest contender as thick as `min_size` and the finger. Thickness is that of the thickest exposed part within a finger's radius of the corrected point, so the rim of a covered target counts as thin.
 - If the contenders' corrected points span more than half of the screen's width or height, as under a palm, the touch misses.
-- The caller may pass a recent target with a first try, as a position in the list. If the rules above would open a magnifier that lists it, the answer is a hit on it instead, even if it isn't the best contender, or is a host that gave way. A destructive one still has to keep rules 4, 9 and 10. A touch that's too wide to magnify still misses. Second tries and learning take no recent target.
+- The caller may pass a recent target with a first try, as a position in the list. If the rules above would open a magnifier that lists it, the answer is a hit on it instead, even if it isn't the best contender, or is a host that gave way. A destructive one changes nothing. A touch that's too wide to magnify still misses. Second tries and learning take no recent target.
 - The point of such a hit is in the box of the recent target that scored best, even if it was listed because the aim is on another of its boxes.
 - A destructive target that shows only a sliver may need a smaller touch in a magnifier, since it can stay a graze or a close call there. On a 400-unit screen that's been seen at one unit thick for a fingertip, and at three for a thumb of radius 40, which leaves room for less zoom.
 - There's no third try. A second one ends in a target or a miss.

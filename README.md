@@ -68,7 +68,7 @@ Here's how often a simulated person gets what they meant on a list of such rows,
 The row pays for it beside the star, where a tap that was meant for it now gets the star. Each figure is from 2,000 taps, in which the finger never got a bin that it didn't mean.
 
 ## Several taps on the same control
-Pass the target that the last tap chose as `recent`. If the touch would open a magnifier that lists it, you get a hit on it instead.
+Pass the target that the last tap chose as `recent`. If the touch would open a magnifier that lists it, you get a hit on it instead, unless it's destructive.
 
 ```stet
 screen = Screen(Rect(0, 0, 400, 800), [
@@ -83,7 +83,7 @@ lower = screen.resolve(Touch(112, 315, 15), recent: 0)  // the down arrow, which
 
 **Someone who moves to the neighbor and lands between the two gets the recent one.** So pass it only for a moment, such as half a second. The package has no clock and remembers nothing, so that's up to you.
 
-A target that isn't a contender changes nothing, and nor does a position that isn't in the list. A recent destructive target still gets its magnifier if the finger doesn't touch it, if the aim is on another target that could be chosen, or if it wouldn't win with no hosts named. A hit or a miss stays as it is, with one rare exception: if you aim at the middle of a recent host, and would get it with no hosts named, you get it (see NOTES.md).
+A target that isn't a contender changes nothing, and nor does a position that isn't in the list. Nor does a destructive target, so a second deletion takes as much care as the first. A hit or a miss always stays as it is.
 
 A simulated person with a shake of 8 units tapped that up arrow five times. A magnifier opened after the first tap in 40% of the runs without `recent`, and in under 1% with it. They got the wrong arrow on 15% of the taps without it, and 16% with it (tests/arrows.tests).
 
@@ -97,7 +97,7 @@ A simulated person with a shake of 8 units tapped that up arrow five times. A ma
 | `screen.exposed_parts(target)` | Returns the rectangles of a target that can be seen. |
 | `magnifier.to_view(rect)`, `magnifier.to_screen(point)` | Convert between the screen and the magnified view, as for highlighting `magnifier.contenders`. |
 
-A touch that's wholly on one target chooses it. Otherwise each target in reach is scored by how much of the finger's pressure it gets, for its size, and by how close it is. Hosts can change which of them compete. If a second one comes near the best score, you get a magnifier. You also get one if the best is destructive and the aim is on another target. A recent target can take a magnifier's place. NOTES.md has the finer rules.
+A touch that's wholly on one target chooses it. Otherwise each target in reach is scored by how much of the finger's pressure it gets, for its size, and by how close it is. Hosts can change which of them compete. If a second one comes near the best score, you get a magnifier. You also get one if the best is destructive and the aim is on another target. A recent ordinary target can take a magnifier's place. NOTES.md has the finer rules.
 
 With 1,000 targets showing, a Screen takes about 3 ms to make, and a touch about 0.02 ms. Making one grows as the square of what's showing, to about a second for 10,000. Long targets that all cross each other cost more: 500 by 500 take half a second, and 1,000 by 1,000 take six. Targets that are off the screen add little, though each second try goes through them all, which takes about 20 ms for a million (test/crowded.stet). Naming hosts adds little, unless they're nested thousands deep: a palm on 10,000 targets, each a guest of the one before, takes about 0.2 seconds.
 
@@ -126,15 +126,14 @@ All of the above hold with hosts named. Hosts change an answer in only two cases
 
 Even in those two cases:
 - A destructive target is chosen only if it would be with hosts ignored, given the same recent target.
-- If you aim on a target at its middle, and would get it with hosts ignored and nothing recent, you still get it, at the same point. The middle reaches a quarter of `min_size` each way. A host also keeps its middle if it would win there only by being recent.
+- If you aim on a target at its middle, and would get it with hosts ignored and nothing recent, you still get it, at the same point. The middle reaches a quarter of `min_size` each way.
 
 That leaving the names out gives the same answer as ignoring them is only tested.
 
 **A recent target**
 - If none is passed, none of these rules changes the answer.
-- It changes an answer only from a magnifier that lists it to a hit on it. The one exception is an ordinary target that's both a host and a guest. If you aim at its middle, it's enough that a magnifier would list it with hosts ignored.
+- It changes an answer only from a magnifier that lists it to a hit on it. A destructive one never changes it.
 - If a magnifier would list it, and it's ordinary, it's chosen.
-- So is a destructive one, if the finger touches it, the aim isn't on another target that could be chosen, and neither of the two cases for hosts applies.
 
 **A second try**
 - All that's listed under "A first try" holds, with the view for the screen and each target's magnified image for the target. The hit's point is given back on the unmagnified screen, within the magnifier's region.
@@ -157,7 +156,7 @@ That leaving the names out gives the same answer as ignoring them is only tested
 - The scores, and so which of several targets in reach wins, which of its boxes gets the point, and what counts as a graze.
 - Whether a touch with several targets in reach gets a hit, a magnifier or a miss, and who wins a close second try. Two steps of that are proved by themselves. The one that picks rivals keeps just those with at least 70% of the leader's score. The one that places a magnifier keeps every contender, and doesn't give up if their points fit in half the screen's width and height. If they don't fit, the touch misses, even where a host gave way.
 - Which guest wins when a host gives way, whether that takes a magnifier, and the order of its contenders. src/first_try.tests compares those with a model.
-- Which box of a recent target gets the point, and that a recent destructive host that gave way does win if it would with no hosts named. src/recent.tests compares those with a model.
+- Which box of a recent target gets the point. src/recent.tests compares that with a model.
 - That hosts change nothing in a second try, in learning or in `exposed_parts`.
 - The choice of zoom, and how much shows around the contenders.
 - That a habit does learn, and how fast.

@@ -18,7 +18,7 @@ import ./src/habit { is_modest, is_toward_slip, learn }
 import ./src/hosts { has_host, sits_on }
 import ./src/layout { Layout }
 import ./src/magnifier { magnify }
-import ./src/recent { asks_about, is_at_middle_of_host, recent_hit, settle }
+import ./src/recent { asks_about, settle }
 import ./src/scoring { is_touching }
 import ./src/second_try {
   has_a_sure_spot, is_fair_in_view, is_no_surprise, is_safe_in_view, is_wholly_on_image, magnified,
@@ -56,7 +56,8 @@ pub fn Screen.new(bounds: Rect, take targets: List<Target>, min_size: Length = 4
 
 // Decides what a touch meant. `offset` is how far from their aim this person tends to land.
 // `recent` is the position of the target that the last tap chose, which then wins in place of a
-// magnifier that would list it. Pass it only for a moment after that tap, such as half a second.
+// magnifier that would list it, unless it's destructive. Pass it only for a moment after that tap,
+// such as half a second.
 pub fn Screen.resolve(
   self,
   touch: Touch,
@@ -147,12 +148,6 @@ pub fn Screen.resolve(
     }
   }
 
-  claim if @plain_answer(touch, offset, recent) returns before {
-    if before is :hit(hit) and is_at_middle_of_host(touch, offset, @layout, hit.target, @min_size) {
-      result is :hit(same) and same.target == hit.target
-    }
-  }
-
   claim if every index in 0..@layout.targets.size {
     not (has_host(@layout.targets, index) and is_touching(touch, @layout, index))
   } {
@@ -167,21 +162,16 @@ pub fn Screen.resolve(
       and lists(usual, hit.target)
       and @layout.targets[hit.target].kind is not :destructive)
 
-  // A recent contender wins, unless it's destructive and rule 4, 9 or 10 could be at stake.
+  // An ordinary recent contender always wins.
   claim every index in 0..@layout.targets.size {
-    if recent == index
-        and lists(usual, index)
-        and (@layout.targets[index].kind is :ordinary
-          or (is_touching(touch, @layout, index)
-            and respects_aim(index, touch, offset, @layout)
-            and not hosts_matter(touch, offset, @layout, @min_size))) {
+    if recent == index and lists(usual, index) and @layout.targets[index].kind is :ordinary {
       result is :hit(hit) and hit.target == index
     }
   }
 
   choice = first_try(@layout, touch, offset, @min_size)
   if recent is some(index)
-      and recent_hit(index, choice, @layout, touch, offset, @min_size) is some(hit) {
+      and settle(index, choice, @layout, touch, offset, @min_size) is some(hit) {
     return :hit(hit)
   }
 

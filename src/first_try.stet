@@ -171,7 +171,7 @@ fn patches_on(host: Size, guests: Set<Size>, layout: Layout) -> List<Patch> {
 }
 
 // A host keeps its middle, or a short chip would be swallowed by the margin of its cross.
-pub fn is_at_middle(aim: Point, layout: Layout, host: Size, min_size: Length) -> Bool {
+fn is_at_middle(aim: Point, layout: Layout, host: Size, min_size: Length) -> Bool {
   proved require layout.exposes(host, aim)
   claim result == is_near_middle(aim, layout, host, min_size)
 

@@ -30,16 +30,6 @@ pub fn is_guest_of(targets: [Target], guest: Size, host: Size) -> Bool {
   false
 }
 
-pub fn has_guest(targets: [Target], host: Size) -> Bool {
-  claim result == is_host(targets, host)
-
-  for guest in 0..targets.size {
-    if host_of(targets, guest) == host { return true }
-  }
-
-  false
-}
-
 // Whether the target gives a name that isn't ignored.
 pub spec fn has_host(targets: [Target], guest: Int) -> Bool {
   0 <= guest < targets.size
@@ -47,10 +37,6 @@ pub spec fn has_host(targets: [Target], guest: Int) -> Bool {
     and is_over(targets, guest, host)
     and targets[guest].kind is not :inert
     and targets[host].kind is not :inert
-}
-
-pub spec fn is_host(targets: [Target], host: Int) -> Bool {
-  any guest in 0..targets.size { has_host(targets, guest) and targets[guest].host == host }
 }
 
 // Whether a chain of such names leads from the guest to the host.

@@ -2,7 +2,7 @@
 import random
 import touchtargets { Habit, Hit, Kind, Offset, Outcome, Point, Rect, Screen, Target, Touch }
 import /src/geometry { bounding_box }
-import /src/hosts { has_guest, host_of }
+import /src/hosts { host_of }
 import /src/scenes { nested_targets, points_of, small_screen, without_hosts }
 
 const phone = Rect(0, 0, 400, 800)
@@ -252,18 +252,17 @@ test "nor does it if the same recent target is passed with them and without" {
       touch = Touch(rng.between(3, 20), rng.between(3, 20), rng.between(0, 8))
       offset = Offset { x: rng.between(-3, 3), y: rng.between(-3, 3) }
       aim = Point(touch.center.x - offset.x, touch.center.y - offset.y)
+      usual = plain.resolve(touch, offset)
       for recent in 0..targets.size {
         (outcome, before) =
           (named.resolve(touch, offset, recent), plain.resolve(touch, offset, recent))
-        settled += Int(before != plain.resolve(touch, offset))
+        settled += Int(before != usual)
         if outcome is :hit(hit) and targets[hit.target].kind is :destructive {
           expect outcome == before
         }
 
-        if before is :hit(hit)
-            and has_guest(targets, hit.target)
-            and is_on_middle(aim, plain.exposed_parts(hit.target), min_size) {
-          expect outcome == before
+        if usual is :hit(hit) and is_on_middle(aim, plain.exposed_parts(hit.target), min_size) {
+          expect outcome == usual
         }
 
         if not touches_a_guest(touch, named, targets) { expect outcome == before }

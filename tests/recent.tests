@@ -81,14 +81,11 @@ test "a palm that's too wide to magnify still misses" {
   expect screen.resolve(Touch(200, 410, 200), recent: each(none, 0, 1)) == :miss
 }
 
-// Says whether the recent target wins. It has to be a contender, and the magnifier has to stay as
-// it is if it doesn't win.
-fn settles(targets: [Target], touch: Touch, recent: Size, offset: Offset = Offset {}) -> Bool {
+// Says whether the target is a contender, and the magnifier stays as it is when that's recent.
+fn still_asks(targets: [Target], touch: Touch, recent: Size, offset: Offset = Offset {}) -> Bool {
   screen = Screen(phone, targets)
-  (usual, outcome) = (screen.resolve(touch, offset), screen.resolve(touch, offset, recent))
-  expect contenders(usual).has(recent)
-  expect outcome == usual or (outcome is :hit(hit) and hit.target == recent)
-  outcome != usual
+  usual = screen.resolve(touch, offset)
+  contenders(usual).has(recent) and screen.resolve(touch, offset, recent) == usual
 }
 
 test "a tap below an icon asks as usual if the bin beside it is recent" {
@@ -108,43 +105,36 @@ test "so does a tap on the edge of a recent destructive target" {
   expect screen.resolve(touch, recent: down) == screen.resolve(touch)
 }
 
-test "a recent destructive target wins if the finger touches it, even with a graze" {
+test "a recent destructive target doesn't win by a graze, its margin or the offset" {
   bin = box(300, 100, 16, 16, :destructive)
-  expect settles([bin], Touch(308, 122, 7), 0)
-  expect settles([box(0, 0, 400, 800, :inert), bin], Touch(308, 122, 7), 1)
-  expect Screen(phone, [bin]).resolve(Touch(308, 122, 7), recent: 0) == hit_on(0, 308, 115)
+  expect still_asks([bin], Touch(308, 122, 7), 0)
+  expect still_asks([box(0, 0, 400, 800, :inert), bin], Touch(308, 122, 7), 1)
+  expect still_asks([bin], Touch(308, 122, 6), 0)
+  expect still_asks([bin], Touch(308, 122, 6), 0, Offset { y: 14 })
 }
 
-test "it doesn't by its margin or the offset alone" {
-  bin = box(300, 100, 16, 16, :destructive)
-  expect not settles([bin], Touch(308, 122, 6), 0)
-  expect not settles([bin], Touch(308, 122, 6), 0, Offset { y: 14 })
-}
-
-test "it doesn't while the aim is on another target" {
+test "nor does it win a close call, whichever target the aim is on" {
   targets = [
     box(100, 300, 24, 14, :destructive),
     box(100, 314, 24, 14, each(:ordinary, :destructive)),
   ]
-  expect settles(targets, Touch(112, 313, 15), up)
-  expect settles(targets, Touch(112, 319, 15), up, Offset { y: 6 })
-  expect not settles(targets, Touch(112, 314, 15), up)
-  expect not settles(targets, Touch(112, 308, 15), up, Offset { y: -6 })
+  (y, slip) = each((313, 0), (319, 6), (314, 0), (308, -6))
+  expect still_asks(targets, Touch(112, y, 15), up, Offset { y: slip })
 }
 
 test "a near miss of a recent bin on a row still asks" {
   targets = [box(0, 100, 400, 52), box(354, 118, 16, 16, :destructive, host: 0)]
-  expect not settles(targets, Touch(372, 126, 15), 1)
+  expect still_asks(targets, Touch(372, 126, 15), 1)
 }
 
-test "a destructive row that gave way wins only if it would with no hosts named" {
+test "so does a recent destructive row that gave way, whoever would win with no hosts named" {
   row = box(0, 100, 400, 52, :destructive)
   small = [row, box(322, 118, 16, 16, host: 0), box(354, 118, 16, 16, host: 0)]
-  expect settles(small, Touch(345, 126, 15), 0)
+  expect still_asks(small, Touch(345, 126, 15), 0)
 
   large = [row, box(322, 102, 24, 48, host: 0), box(348, 102, 24, 48, host: 0)]
   expect contenders(Screen(phone, without_hosts(large)).resolve(Touch(346, 126, 15))) == [1, 2]
-  expect not settles(large, Touch(346, 126, 15), 0)
+  expect still_asks(large, Touch(346, 126, 15), 0)
 }
 
 // A chip on a destructive card shows only a rim around its icon. With no hosts named, a touch on
@@ -158,18 +148,12 @@ fn rim_on_card(icon_host: Int?) -> List<Target> {
 }
 
 test "a recent host doesn't take a hit from its guest, even at its own middle" {
-  screen = Screen(phone, rim_on_card(1))
-  expect screen.resolve(Touch(191, 191, 20), recent: each(none, 1)) == hit_on(2, 192, 192)
-}
-
-test "a recent host keeps its middle, if it would win there with no hosts named" {
   (targets, touch) = (rim_on_card(1), Touch(191, 191, 20))
-  expect Screen(phone, targets).resolve(touch) == hit_on(2, 192, 192)
   expect Screen(phone, without_hosts(targets)).resolve(touch, recent: 1) == hit_on(1, 191, 191)
-  expect Screen(phone, targets).resolve(touch, recent: 1) == hit_on(1, 191, 191)
+  expect Screen(phone, targets).resolve(touch, recent: each(none, 1)) == hit_on(2, 192, 192)
 }
 
-test "that's not so away from its middle, or for a target that isn't a host" {
+test "nor does it away from its middle, and nor does a target that isn't a host" {
   (icon_host, min_size) = each((some(1), 39), (none, 44))
   (targets, touch) = (rim_on_card(icon_host), Touch(191, 191, 20))
   expect Screen(phone, without_hosts(targets), min_size).resolve(touch, recent: 1)
