@@ -9,6 +9,54 @@ fn box(left: Int, top: Int, width: Int, height: Int, kind: Kind = :ordinary) -> 
 
 fn hit_on(target: Size, x: Int, y: Int) -> Outcome { :hit(Hit { target, point: Point(x, y) }) }
 
+fn contenders(outcome: Outcome) -> List<Size> {
+  if outcome is :magnify(magnifier) { magnifier.contenders } else { [] }
+}
+
+test "a tap on a toolbar or a dialog asks about the row behind it" {
+  (row, panel, y) = each(
+    (box(0, 17, 400, 44, :destructive), box(0, 0, 400, 60, :inert), 45),
+    (box(0, 200, 400, 100, :destructive), box(40, 250, 320, 200, :inert), 254),
+  )
+
+  expect contenders(Screen(phone, [row, panel]).resolve(Touch(200, y, 20))) == [0]
+}
+
+test "a tap in the gap beside Keep asks about the cross" {
+  screen = Screen(phone, [box(100, 300, 100, 44), box(202, 314, 12, 12, :destructive)])
+  expect contenders(screen.resolve(Touch(200, 320, 20))) == [1]
+}
+
+fn lone_bin(kind: Kind = :destructive) -> Screen { Screen(phone, [box(300, 100, 16, 16, kind)]) }
+
+test "a distant palm, or a finger that's one unit out, asks about a bin" {
+  touch = each(Touch(308, 250, 200), Touch(308, 116, 20))
+  expect contenders(lone_bin().resolve(touch, recent: each(none, 0))) == [0]
+}
+
+test "a bin wins at once if the aim is on it, or if the finger is wholly on it" {
+  expect lone_bin().resolve(Touch(308, 115, 20)) == hit_on(0, 308, 115)
+  expect lone_bin().resolve(Touch(308, 120, 20), Offset { y: 6 }) == hit_on(0, 308, 114)
+  expect lone_bin().resolve(Touch(308, 112, 3), Offset { y: -10 }) == hit_on(0, 308, 115)
+}
+
+test "a second try, or an ordinary target, needs no such aim" {
+  :magnify(magnifier) = lone_bin().resolve(Touch(308, 135, 20)) else panic("it's a graze")
+  expect lone_bin().retry(magnifier, Touch(265, 136, 20))
+    == Hit { target: 0, point: Point(308, 115) }
+  expect lone_bin(:ordinary).resolve(Touch(308, 116, 20)) == hit_on(0, 308, 115)
+}
+
+test "the aim may be on any of its boxes, even one that doesn't score best" {
+  delete = Target { boxes: [Rect(100, 100, 200, 200), Rect(95, 195, 4, 10)], kind: :destructive }
+  expect Screen(phone, [delete]).resolve(Touch(100, 200, 20)) == hit_on(0, 98, 200)
+}
+
+test "a palm between two of its boxes asks too, however far apart they are" {
+  delete = Target { boxes: [Rect(40, 400, 20, 20), Rect(340, 400, 20, 20)], kind: :destructive }
+  expect contenders(Screen(phone, [delete]).resolve(Touch(200, 410, 400))) == [0]
+}
+
 // The magnifier asks about two links. Its view also shows the top 3 units of a Delete button.
 fn links_over_delete() -> (Screen, Magnifier) {
   delete = box(0, 444, 400, 100, :destructive)
