@@ -11,7 +11,8 @@ import ./src/choice {
   Choice, choose, is_aimed_at, is_fair, is_safe, is_wholly_on, reaches, reaches_only, respects_aim,
 }
 import ./src/first_try {
-  first_try, gives_way, hosts_matter, is_aimed_at_middle, is_favored, is_touched_guest,
+  first_try, gives_way, hosts_matter, is_aimed_at_middle, is_deliberate, is_favored,
+  is_touched_guest,
 }
 import ./src/geometry { is_in_any, is_inside, is_within }
 import ./src/habit { is_modest, is_toward_slip, learn }
@@ -67,6 +68,7 @@ pub fn Screen.resolve(
   claim if not is_inside(touch.center, @layout.bounds) { result is :miss }
   claim if result is :hit(hit) { is_safe(hit, @layout, touch) }
   claim if result is :hit(hit) { respects_aim(hit.target, touch, offset, @layout) }
+  claim if result is :hit(hit) { is_deliberate(hit.target, touch, offset, @layout) }
   claim every index in 0..@layout.targets.size {
     if is_wholly_on(touch, @layout, index) { result is :hit(hit) and hit.target == index }
   }

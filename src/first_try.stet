@@ -277,6 +277,16 @@ spec fn is_among(target: Int, point: Point, patches: [Patch], aim: Point, layout
     and any patch in patches { patch.owner == target }
 }
 
+// A first try mustn't return a destructive target unless the finger is wholly on it, or touches it
+// with the aim on it.
+pub spec fn is_deliberate(index: Int, touch: Touch, offset: Offset, layout: Layout) -> Bool {
+  0 <= index < layout.targets.size
+    and if layout.targets[index].kind is :destructive {
+      is_wholly_on(touch, layout, index)
+        or (is_touching(touch, layout, index) and is_aimed_at(touch, offset, layout, index))
+    }
+}
+
 // Whether either rule for hosts applies to this touch.
 pub spec fn hosts_matter(touch: Touch, offset: Offset, layout: Layout, min_size: Int) -> Bool {
   any index in 0..layout.targets.size {
