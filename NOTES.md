@@ -18,6 +18,7 @@ None.
 12. If my finger touches no guest, I get just what I'd get with no hosts named.
 13. If no recent target is passed, none of the rules for one applies.
 14. A recent target changes my answer only from a magnifier that lists it to a hit on it, and never if it's destructive.
+15. A first try never gives me a destructive target unless my aim is on it, or my finger is wholly on it.
 
 Rules 10 and 12 are read with the same recent target passed, hosts or no hosts.
 
@@ -34,8 +35,9 @@ Rules 10 and 12 are read with the same recent target passed, hosts or no hosts.
 - A graze is less than a quarter of the pressure that something of that size could get. The pressure is taken at the aim, and the size is the bounding box of what's exposed of the box. An aim in a margin scores as that quarter.
 - A graze doesn't reach a target from an inert one that's in front of it.
 - If the best candidate is destructive and is only grazed, or is reached only by its margin or the offset, the answer is a magnifier, even with no rival.
+- A destructive target that would win a first try, but for rule 15, gets a magnifier too. It lists that target alone, around the box that scored best. The aim may be on any of its boxes. A second try has no such rule.
 - A rival is another target with at least 70% of the best score.
-- If the best candidate is destructive and the aim is on an exposed part of another target, ordinary or destructive, it's a close call whatever the scores. The contenders are the destructive target, its rivals and the target under the aim, each once and best first. An aim on blank space or on an inert target doesn't count.
+- If the best candidate is destructive and the aim is on an exposed part of another target, ordinary or destructive, it's a close call whatever the scores. The contenders are the destructive target, its rivals and the target under the aim, each once and best first. An aim on blank space or on an inert target adds no contender.
 - A destructive target can win at once if the finger touches it and the offset puts the aim on it, even with the finger centered on something else. One point of contact is enough.
 - A target that names a host is its guest, and so are its own guests, at any depth. A name is ignored if that position isn't in the list, if either target is inert, or if the named one isn't behind the one that names it. A host that doesn't show still links its guests to its own hosts.
 - Hosts matter only on a first try where the finger isn't wholly on one target. In the next three rules, which come before those above on who competes, "touches" means real contact with an exposed part, before any offset, and "on" means on an exposed part.

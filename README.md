@@ -37,6 +37,13 @@ A target is known by its position in your list. Coordinates are whole numbers, i
 | `kind` | `:ordinary`, which is the default, `:destructive`, or `:inert` for a panel or a backdrop that only covers things. |
 | `host` | The position of the target that it sits on, which then gives way to a near miss (see below). The default is none. |
 
+## Destructive targets
+A first try chooses a destructive target only if the finger is wholly on it, or touches it with the aim on an exposed part of it. The *aim* is the touch's center less the person's offset. Where such a target would win without that, you get a magnifier for it alone. So a tap on a toolbar doesn't delete a row that has scrolled under it.
+
+That costs some second tries. With a shake of 8 units, a lone bin that's 16 units across asks about half the time, up from about 18% without this rule. tests/lone_bin.tests measures 53% and 19%, for a finger of radius 10 to 22.
+
+**A palm that's aimed on a destructive target can still choose it,** since a touch can't show what was meant.
+
 ## A small control on a row, chip or card
 A control that sits on something tappable has no free space to grow into. Name what it sits on as its `host`, and it becomes a *guest* of that target, as do its own guests.
 
@@ -97,7 +104,7 @@ A simulated person with a shake of 8 units tapped that up arrow five times. A ma
 | `screen.exposed_parts(target)` | Returns the rectangles of a target that can be seen. |
 | `magnifier.to_view(rect)`, `magnifier.to_screen(point)` | Convert between the screen and the magnified view, as for highlighting `magnifier.contenders`. |
 
-A touch that's wholly on one target chooses it. Otherwise each target in reach is scored by how much of the finger's pressure it gets, for its size, and by how close it is. Hosts can change which of them compete. If a second one comes near the best score, you get a magnifier. You also get one if the best is destructive and the aim is on another target. A recent ordinary target can take a magnifier's place. NOTES.md has the finer rules.
+A touch that's wholly on one target chooses it. Otherwise each target in reach is scored by how much of the finger's pressure it gets, for its size, and by how close it is. Hosts can change which of them compete. If a second one comes near the best score, you get a magnifier. You also get one if the best is destructive, and is only grazed or doesn't have the aim on it. A recent ordinary target can take a magnifier's place. NOTES.md has the finer rules.
 
 With 1,000 targets showing, a Screen takes about 3 ms to make, and a touch about 0.02 ms. Making one grows as the square of what's showing, to about a second for 10,000. Long targets that all cross each other cost more: 500 by 500 take half a second, and 1,000 by 1,000 take six. Targets that are off the screen add little, though each second try goes through them all, which takes about 20 ms for a million (test/crowded.stet). Naming hosts adds little, unless they're nested thousands deep: a palm on 10,000 targets, each a guest of the one before, takes about 0.2 seconds.
 
@@ -112,8 +119,8 @@ These hold for every screen, touch, offset, recent target and `min_size`. The *a
 **A first try**
 - A hit's point is in an exposed part of its target: inside one of its boxes, its clip and the screen, and under nothing else. So a covered target never wins. Nor does an inert one.
 - A touch that's wholly on the exposed parts of one target, which isn't inert, chooses that target. Contact that hangs off the screen doesn't count against it, but a touch that's centered off the screen misses.
-- A destructive target is chosen only if the finger touches it.
-- A destructive target isn't chosen while the aim is on an exposed part of another target, unless the touch is wholly on the destructive one. An inert target, such as a toolbar or a dialog's panel, gives no such protection.
+- A destructive target is chosen only if the touch is wholly on it, or if the finger touches it and the aim is on an exposed part of it.
+- If the scores favor a destructive target without that, you get a magnifier for it alone, on any screen that's at least 2 by 2. Any other winner by the scores stands, unless hosts change it.
 - A target is chosen only if it's *in reach*: the finger touches it, or would if it were centered on the aim, or the aim is in the margin that your `min_size` gives it in free space.
 - If an ordinary target is the only one in reach, it's chosen, unless the aim is on an inert target in front of it.
 - A hit's point is the exposed point that's closest to the aim in one of its target's boxes. Another of its boxes may be closer.
@@ -136,7 +143,8 @@ That leaving the names out gives the same answer as ignoring them is only tested
 - If a magnifier would list it, and it's ordinary, it's chosen.
 
 **A second try**
-- All that's listed under "A first try" holds, with the view for the screen and each target's magnified image for the target. The hit's point is given back on the unmagnified screen, within the magnifier's region.
+- All that's listed under "A first try" holds, apart from the two rules for a destructive target, with the view for the screen and each target's magnified image for the target. The hit's point is given back on the unmagnified screen, within the magnifier's region.
+- A destructive target is chosen only if the finger touches it. It isn't chosen while the aim is on an exposed part of another target, unless the touch is wholly on the destructive one. An inert target, such as a toolbar or a dialog's panel, gives no such protection here.
 - A destructive target that isn't one of the magnifier's contenders is chosen only if the finger itself, with no offset, is centered on what the view shows of it. That can be where the first touch was, so this doesn't protect against a double tap.
 
 **A magnifier**

@@ -12,7 +12,7 @@ import ./src/choice {
 }
 import ./src/first_try {
   first_try, gives_way, hosts_matter, is_aimed_at_middle, is_deliberate, is_favored,
-  is_touched_guest,
+  is_touched_guest, plain_try,
 }
 import ./src/geometry { is_in_any, is_inside, is_within }
 import ./src/habit { is_modest, is_toward_slip, learn }
@@ -107,6 +107,19 @@ pub fn Screen.resolve(
     }
   }
 
+  // A destructive winner that wasn't aimed at is asked about alone, if anything can be magnified.
+  // Any other winner stands, unless hosts matter.
+  claim if choose(@layout, touch, offset, @min_size) returns scored {
+    if scored is :sure(hit) and not hosts_matter(touch, offset, @layout, @min_size) {
+      if is_deliberate(hit.target, touch, offset, @layout) {
+        result is :hit(same) and same == hit
+      } else if @layout.bounds.width() >= 2 and @layout.bounds.height() >= 2 {
+        result is :magnify(magnifier)
+          and every index in magnifier.contenders { index == hit.target }
+      }
+    }
+  }
+
   // A host that gives way is only the hit if it's recent, but it's always offered in a magnifier.
   claim every host in 0..@layout.targets.size {
     if gives_way(touch, offset, @layout, host, @min_size) {
@@ -135,7 +148,7 @@ pub fn Screen.resolve(
     }
   }
 
-  // These compare the answer with that of `choose`, which takes no account of hosts.
+  // These compare the answer with that of `plain_try`, which takes no account of hosts.
   spec plain = @plain_answer(touch, offset, recent)
   claim hosts_matter(touch, offset, @layout, @min_size) or identical(result, plain)
 
@@ -180,9 +193,9 @@ pub fn Screen.resolve(
   @outcome_of(choice, touch)
 }
 
-// The answer of `choose`, which a recent target may settle. Only the claims above call this.
+// The answer of `plain_try`, which a recent target may settle. Only the claims above call this.
 fn Screen.plain_answer(self, touch: Touch, offset: Offset, recent: Int?) -> Outcome {
-  choice = choose(@layout, touch, offset, @min_size)
+  choice = plain_try(@layout, touch, offset, @min_size)
   if recent is some(index)
       and settle(index, choice, @layout, touch, offset, @min_size) is some(hit) {
     return :hit(hit)

@@ -27,7 +27,7 @@ pub fn first_try(layout: Layout, touch: Touch, offset: Offset, min_size: Length)
     }
   }
 
-  spec plain = choose(layout, touch, offset, min_size)
+  spec plain = plain_try(layout, touch, offset, min_size)
   claim hosts_matter(touch, offset, layout, min_size) or identical(result, plain)
   claim if result is :sure(hit) and layout.targets[hit.target].kind is :destructive {
     identical(result, plain)
@@ -39,7 +39,32 @@ pub fn first_try(layout: Layout, touch: Touch, offset: Offset, min_size: Length)
     }
   }
 
-  choice_by_hosts(layout, touch, offset, min_size) else choose(layout, touch, offset, min_size)
+  choice_by_hosts(layout, touch, offset, min_size) else plain_try(layout, touch, offset, min_size)
+}
+
+// Decides a first try as if no hosts were named. It differs from `choose`, which also serves a
+// second try, in asking about a destructive winner that wasn't aimed at.
+pub fn plain_try(layout: Layout, touch: Touch, offset: Offset, min_size: Length) -> Choice {
+  claim keeps_the_rules(result, touch, offset, layout, min_size)
+
+  spec scored = choose(layout, touch, offset, min_size)
+  claim if scored is :sure(hit) and not is_deliberate(hit.target, touch, offset, layout) {
+    result is :unsure(contenders) and contenders.size == 1 and contenders[0].target == hit.target
+  } else {
+    identical(result, scored)
+  }
+
+  choice = choose(layout, touch, offset, min_size)
+  :sure(winner) = choice else return choice
+  if layout.targets[winner.target].kind is not :destructive { return choice }
+  aim = aimed(touch, offset, layout.bounds)
+  if layout.target_at(aim.center) == winner.target or enclosing_target(layout, touch) is not none {
+    return choice
+  }
+
+  // Only its best box is asked about, since its others may be too far away to magnify.
+  best = front_runners(candidates(layout, touch, aim, min_size)).first() else never
+  :unsure([best])
 }
 
 // Returns none if hosts make no difference to this touch.
@@ -395,7 +420,7 @@ spec fn holds_all(rect: Rect, layout: Layout, index: Int) -> Bool {
   }
 }
 
-// What `choose` promises, which hosts mustn't undo.
+// What any first try promises, which hosts mustn't undo.
 pub spec fn keeps_the_rules(
   choice: Choice,
   touch: Touch,
@@ -412,6 +437,7 @@ pub spec fn keeps_the_rules(
       :nothing => true
       :sure(hit) => is_safe(hit, layout, touch)
         and respects_aim(hit.target, touch, offset, layout)
+        and is_deliberate(hit.target, touch, offset, layout)
         and is_fair(hit, touch, offset, layout, min_size)
       :unsure(contenders) => (every contender in contenders {
         is_sound(contender, layout, touch)

@@ -1,5 +1,6 @@
-// Compares a first try with a slow model of the rules for hosts. The model paints the screen to see
-// what's touched, and gets its margins and scores from screens that name no hosts.
+// Compares a first try with a slow model of the rules for hosts, and for a destructive target that
+// isn't aimed at. The model paints the screen to see what's touched, and gets its margins and
+// scores from screens that name no hosts.
 import random
 
 import ./enlarge { is_in_margin }
@@ -8,7 +9,7 @@ import ./scenes { nested_targets, painted, points_of, small_screen, without_host
 import ./scoring { Candidate }
 import ./target { Target }
 
-type Rule = as_if_unnamed | gives_way | keeps_middle | hosts_stand_aside
+type Rule = as_if_unnamed | asks_first | gives_way | keeps_middle | hosts_stand_aside
 
 fn hosts_of(targets: [Target], guest: Int) -> List<Int> {
   back_to_front = List.filled_by(targets.size, i => Int(i)).sorted_by(i => targets[i].layer)
@@ -53,12 +54,19 @@ fn model(
     .filter(point => point.squared_distance(touch.center) <= touch.radius.pow(2))
     .map(point => canvas.get(point) else -1)
   aim = aimed(touch, offset, small_screen)
-  under_aim = canvas.get(aim.center) else return (:as_if_unnamed, today)
   if not small_screen.has(touch.center)
       or contact.all(i => i == contact[0] and i >= 0 and targets[i].kind != :inert) {
     return (:as_if_unnamed, today)
   }
 
+  all = candidates(plain, touch, aim, min_size)
+  if today is :sure(hit)
+      and targets[hit.target].kind is :destructive
+      and canvas.get(aim.center) != hit.target {
+    return (:asks_first, :unsure([all.sorted_by(each => -each.score)[0]]))
+  }
+
+  under_aim = canvas.get(aim.center) else return (:as_if_unnamed, today)
   var changed = without_hosts(targets)
   changed[under_aim].kind = :inert
   if_inert = Layout(small_screen, changed)
@@ -70,7 +78,6 @@ fn model(
   shown = canvas.keys().filter(point => canvas[point] == under_aim)
   is_kept = is_near_middle(aim.center.x, shown.map(point => Int(point.x)), min_size)
     and is_near_middle(aim.center.y, shown.map(point => Int(point.y)), min_size)
-  all = candidates(plain, touch, aim, min_size)
   if is_near_miss and not is_kept {
     host = all.filter(each => each.target == under_aim and each.point == aim.center)[0]
     competing = candidates(if_inert, touch, aim, min_size).filter(each => guests.has(each.target))
@@ -86,7 +93,7 @@ fn model(
   (if is_near_miss { :keeps_middle } else { :as_if_unnamed }, today)
 }
 
-test "a first try agrees with a model of the rules for hosts" {
+test "a first try agrees with a model of its own rules" {
   var rng = random.new(1), uses = Map<Rule, Int>()
   for _ in 0..600 {
     targets = nested_targets(edit rng)

@@ -99,6 +99,10 @@ pub fn magnify(
     }
   }
 
+  claim if contenders.size == 1 and bounds.width() >= 2 and bounds.height() >= 2 {
+    result is not none
+  }
+
   thinnest = try contenders.map(contender => contender.thickness).min()
   needed = bounding_box(contenders.map(contender => cell_at(contender.point, bounds)))
   zoom = zoom_for(thinnest, needed, bounds, radius, min_size)

@@ -3,7 +3,8 @@
 import ./geometry { Point, Rect, is_in_any, is_inside }
 
 // An inert target, such as a dialog's panel or a backdrop, hides what's under it and is never
-// chosen. A destructive one is chosen only if the finger really touches it.
+// chosen. A destructive one is chosen only if the finger really touches it, and on a first try,
+// only if the aim is on it too, or the finger is wholly on it.
 pub type Kind = ordinary | destructive | inert
 
 // Most targets have one box, and a link that wraps has one for each line. A higher layer covers a

@@ -40,6 +40,10 @@ test "a bin wins at once if the aim is on it, or if the finger is wholly on it" 
   expect lone_bin().resolve(Touch(308, 112, 3), Offset { y: -10 }) == hit_on(0, 308, 115)
 }
 
+test "a palm that's aimed on it still chooses it, as README.md warns" {
+  expect lone_bin().resolve(Touch(308, 108, 200)) == hit_on(0, 308, 108)
+}
+
 test "a second try, or an ordinary target, needs no such aim" {
   :magnify(magnifier) = lone_bin().resolve(Touch(308, 135, 20)) else panic("it's a graze")
   expect lone_bin().retry(magnifier, Touch(265, 136, 20))
@@ -125,9 +129,9 @@ test "an aim on the rim of a card that it covers is a close call" {
     and magnifier.contenders == [1, 0]
 }
 
-test "it still wins if the aim is on it, or if the rim is inert" {
+test "it still wins if the aim is on it, and is asked about alone if the rim is inert" {
   expect card_under_delete(:ordinary).resolve(Touch(110, 200, 20)) == hit_on(1, 110, 200)
-  expect card_under_delete(:inert).resolve(Touch(102, 200, 20)) == hit_on(1, 104, 200)
+  expect contenders(card_under_delete(:inert).resolve(Touch(102, 200, 20))) == [1]
 }
 
 test "a strip that's as thin as that rim beats it" {
@@ -162,6 +166,6 @@ test "a palm misses if the aim is too far from it for a magnifier to show both" 
   panel = box(4, 4, 396, 796, :inert)
   delete = box(300, 400, 20, 20, :destructive)
   palm = Touch(2, 400, 1000)
-  expect Screen(phone, [panel, delete]).resolve(palm) == hit_on(1, 300, 400)
+  expect contenders(Screen(phone, [panel, delete]).resolve(palm)) == [1]
   expect Screen(phone, [box(0, 0, 400, 800), panel, delete]).resolve(palm) == :miss
 }
