@@ -1,3 +1,5 @@
+import random
+
 import ./scenes { Sketch, painted, points_of, small_screen, targets_of }
 
 test "a higher layer covers a lower one, and a later target covers an earlier one" {
@@ -33,5 +35,20 @@ test "what's exposed is what a painter would leave showing" (sketches: List<Sket
   for index in 0..targets.size {
     shown = Set.of(layout.exposed_parts(index).flat_map(part => points_of(part)))
     expect shown == Set.of(canvas.keys().filter(point => canvas[point] == index))
+  }
+}
+
+// The time that a layout or a touch takes goes by the number of pieces.
+test "a picture is cut into the same pieces, however it's listed" (
+  sketches: List<Sketch>,
+  seed: u32,
+) {
+  var targets = targets_of(sketches), rng = random.new(seed)
+  for at, edit target in targets { target.layer = at }
+  back_first = Layout(small_screen, targets)
+  rng.shuffle(edit targets)
+  shuffled = Layout(small_screen, targets)
+  for at, target in targets {
+    expect shuffled.exposed_parts(at) == back_first.exposed_parts(target.layer)
   }
 }
