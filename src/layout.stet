@@ -49,7 +49,9 @@ pub type Layout {
 pub fn Layout.new(bounds: Rect, take targets: List<Target>) -> Layout {
   claim result.bounds == bounds and result.targets == old targets
 
+  // The patches follow `frames`, since ties go by the caller's order.
   frames = frames_of(bounds, targets)
+  covers = back_to_front(frames, targets)
   var patches = List<Patch>()
   for at, frame in frames {
     invariant patches.size == at and every i in 0..at {
@@ -60,7 +62,7 @@ pub fn Layout.new(bounds: Rect, take targets: List<Target>) -> Layout {
       }
     }
 
-    patches.push(Patch { owner: frame.owner, parts: uncovered(frame, frames, targets) })
+    patches.push(Patch { owner: frame.owner, parts: uncovered(frame, covers, targets) })
   }
 
   names_hosts = patches.any(patch => targets[patch.owner].host is not none)
@@ -160,6 +162,18 @@ fn add_frames(edit frames: List<Frame>, owner: Size, boxes: [Rect], window: Rect
   for box in boxes {
     if box.overlaps(window) { frames.push(Frame { owner, rect: box.intersection(window) }) }
   }
+}
+
+// This is the order in which to cut frames out of what they cover. From the front, each card of a
+// cascade would be cut into a staircase, with a piece for every card that's over it.
+fn back_to_front(frames: [Frame], targets: [Target]) -> List<Frame> {
+  proved require every frame in frames { frame.owner < targets.size }
+  claim every frame in result { frames.has(frame) }
+  claim every frame in frames { result.has(frame) }
+
+  // If the key did the indexing, every proof would rest on a claim that std only assumes.
+  layered = frames.map(frame => (targets[frame.owner].layer, frame))
+  layered.sorted_by(((layer, _)) => layer).map(((_, frame)) => frame)
 }
 
 fn uncovered(frame: Frame, frames: [Frame], targets: [Target]) -> List<Rect> {
