@@ -26,6 +26,7 @@ Rules 10 and 12 are read with the same recent target passed, hosts or no hosts.
 - The contact is every point within the radius of the center. A radius of 0 is just the center.
 - A touch whose center is off the screen misses. Otherwise, contact that's off the screen is ignored, so a touch at the edge can still be wholly on a target.
 - A touch is wholly on a target if all of its contact is on that target's exposed parts. So a finger on a small button isn't wholly on the card behind it.
+- If layers give the same picture, making a screen and deciding a touch take about the same time in any order. How an exposed area is cut into rectangles isn't fixed.
 - The caller may pass in a person's offset, or have a habit learn it.
 - The aim is the center less the offset, stopped at the edge of the screen. The corrected point is the target's exposed point that's closest to the aim. If the scores decided, it's in the box that scored best.
 - Each box is enlarged by itself, and is small if the bounding box of what's exposed of it is. A short side grows equally at both ends. The margin lies only around what's exposed, and stops at the clip and the screen.

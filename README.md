@@ -106,7 +106,7 @@ A simulated person with a shake of 8 units tapped that up arrow five times. A ma
 
 A touch that's wholly on one target chooses it. Otherwise each target in reach is scored by how much of the finger's pressure it gets, for its size, and by how close it is. Hosts can change which of them compete. If a second one comes near the best score, you get a magnifier. You also get one if the best is destructive, and is only grazed or doesn't have the aim on it. A recent ordinary target can take a magnifier's place. NOTES.md has the finer rules.
 
-With 1,000 targets showing, a Screen takes about 3 ms to make, and a touch about 0.02 ms. Making one grows as the square of what's showing, to about a second for 10,000. Long targets that all cross each other cost more: 500 by 500 take half a second, and 1,000 by 1,000 take six. Targets that are off the screen add little, though each second try goes through them all, which takes about 20 ms for a million (test/crowded.stet). Naming hosts adds little, unless they're nested thousands deep: a palm on 10,000 targets, each a guest of the one before, takes about 0.2 seconds.
+With 1,000 targets showing, a Screen takes about 3 ms to make, and a touch about 0.02 ms. Making one grows as the square of what's showing, to about a second for 10,000. If layers give the same picture, the order of the list makes little difference to either time (test/any_order.stet). Long targets that all cross each other cost more: 500 by 500 take half a second, and 1,000 by 1,000 take six. Targets that are off the screen add little, though each second try goes through them all, which takes about 20 ms for a million (test/crowded.stet). Naming hosts adds little, unless they're nested thousands deep: a palm on 10,000 targets, each a guest of the one before, takes about 0.2 seconds.
 
 ## A habit believes what it's told
 The package can't know which target was meant, so a habit learns from a wrong hit just as it does from a right one. **Teach it only the hits that the person didn't undo,** as by going straight back.
@@ -168,6 +168,7 @@ That leaving the names out gives the same answer as ignoring them is only tested
 - That hosts change nothing in a second try, in learning or in `exposed_parts`.
 - The choice of zoom, and how much shows around the contenders.
 - That a habit does learn, and how fast.
+- How long anything takes.
 
 tests/contenders.tests piles up random targets, with hosts and without, and tries to win each contender with the finger and the offset that opened the magnifier. With a radius of up to 22, it has to win them all, apart from destructive targets that show a sliver one unit thick. Those can need a smaller touch, and so can thicker slivers under a wider finger or on a smaller screen (see NOTES.md).
 

@@ -6,9 +6,16 @@ import ./geometry {
 import ./layout { Layout, Patch, is_in_front, is_patch_of, window_of }
 import ./target { is_over }
 
-// Whether the point is in the margin that a patch gains.
-pub fn is_in_margin(point: Point, layout: Layout, patch: Patch, min_size: Length) -> Bool {
+// Whether the point is in the margin that a patch gains. `shown` is the target that's there.
+pub fn is_in_margin(
+  point: Point,
+  shown: Size?,
+  layout: Layout,
+  patch: Patch,
+  min_size: Length,
+) -> Bool {
   proved require patch.owner < layout.targets.size, has_none_empty(patch.parts)
+  proved require layout.shows(shown, point)
   claim every box: Rect {
     if is_patch_of(patch, box, layout.bounds, layout.targets) {
       result
@@ -17,7 +24,7 @@ pub fn is_in_margin(point: Point, layout: Layout, patch: Patch, min_size: Length
     }
   }
 
-  would_grow_to(point, layout, patch, min_size) and is_free_for(point, layout, patch.owner)
+  would_grow_to(point, layout, patch, min_size) and is_free_for(shown, layout, patch.owner)
 }
 
 // Whether the point would be in the patch's margin if that space were free. What's exposed of it is
@@ -66,12 +73,17 @@ fn growth(side: Size, min_size: Length) -> Length { max(min_size - side, 0).ceil
 
 // A button may spread over the panel that it sits on, but not over one that covers it, or over
 // anything that can be chosen.
-fn is_free_for(point: Point, layout: Layout, target: Size) -> Bool {
-  proved require target < layout.targets.size
-  claim is_free(point, layout, target)
-    == (result and is_inside(point, window_of(layout.targets[target], layout.bounds)))
+fn is_free_for(shown: Size?, layout: Layout, target: Size) -> Bool {
+  proved require target < layout.targets.size,
+    if shown is some(other) { other < layout.targets.size }
+  claim every point: Point {
+    if layout.shows(shown, point) {
+      is_free(point, layout, target)
+        == (result and is_inside(point, window_of(layout.targets[target], layout.bounds)))
+    }
+  }
 
-  other = layout.target_at(point) else return true
+  other = shown else return true
   layout.targets[other].kind is :inert and is_in_front(layout.targets, target, other)
 }
 

@@ -9,7 +9,7 @@ const icon = Target { boxes: [Rect(45, 45, 10, 10)] }
 fn margin(targets: List<Target>, min_size: Length = 30) -> (Rect, Int) {
   layout = Layout(screen, targets)
   points = points_of(Rect(-20, -20, 140, 140))
-    .filter(p => is_in_margin(p, layout, layout.patches[0], min_size))
+    .filter(p => is_in_margin(p, layout.target_at(p), layout, layout.patches[0], min_size))
   (bounding_box(points.map(p => Rect(p.x, p.y, 1, 1))), points.size)
 }
 

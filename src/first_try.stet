@@ -246,7 +246,7 @@ fn give_way(
       }
   }
 
-  runners = front_runners(guest_candidates(guests, layout, touch, aim, min_size))
+  runners = front_runners(guest_candidates(host, guests, layout, touch, aim, min_size))
   best = runners.first() else never
   has_rival = runners.any(other => other.target != best.target)
   if not has_rival and layout.targets[best.target].kind is :ordinary {
@@ -258,14 +258,16 @@ fn give_way(
   :unsure(runners + [at_aim])
 }
 
-// Scores these patches as if the space under the aim were free.
+// Scores these patches as if the host that's under the aim were free space.
 fn guest_candidates(
+  host: Size,
   guests: [Patch],
   layout: Layout,
   touch: Touch,
   aim: Touch,
   min_size: Length,
 ) -> List<Candidate> {
+  proved require layout.exposes(host, aim.center)
   proved require every patch in guests { layout.patches.has(patch) }
   claim every candidate in result {
     is_among(candidate.target, candidate.point, guests, aim.center, layout)
@@ -289,7 +291,7 @@ fn guest_candidates(
     }
 
     is_enlarged = would_grow_to(aim.center, layout, patch, min_size)
-    found.push(candidate_for(patch, is_enlarged, layout, touch, aim) else continue)
+    found.push(candidate_for(patch, is_enlarged, host, layout, touch, aim) else continue)
   }
 
   found

@@ -72,7 +72,7 @@ fn model(
   if_inert = Layout(small_screen, changed)
   guests = Set.of(contact.filter(i => i >= 0 and hosts_of(targets, i).has(under_aim)))
   is_near_miss = if_inert.patches.any(patch => {
-    guests.has(patch.owner) and is_in_margin(aim.center, if_inert, patch, min_size)
+    guests.has(patch.owner) and is_in_margin(aim.center, under_aim, if_inert, patch, min_size)
   })
 
   shown = canvas.keys().filter(point => canvas[point] == under_aim)

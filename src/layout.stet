@@ -69,12 +69,10 @@ pub fn Layout.new(bounds: Rect, take targets: List<Target>) -> Layout {
   Layout { bounds, targets, patches, names_hosts }
 }
 
-// Returns the index of the target that's exposed at this point, even if it's inert.
+// Returns the index of the target that's exposed at this point, even if it's inert. It searches
+// the patches in the caller's order, so don't call it for each of them.
 pub fn Layout.target_at(self, point: Point) -> Size? {
-  claim if result is some(index) { @exposes(index, point) }
-  claim every index in 0..@targets.size {
-    if @exposes(index, point) { result == some(index) }
-  }
+  claim @shows(result, point)
 
   @patches.first_where(patch => patch.parts.any(part => part.has(point)))?.owner
 }
@@ -196,6 +194,13 @@ fn uncovered(frame: Frame, frames: [Frame], targets: [Target]) -> List<Rect> {
 
 pub spec fn Layout.exposes(self, index: Int, point: Point) -> Bool {
   is_exposed(point, @bounds, @targets, index)
+}
+
+// Whether this is the one target that's exposed at the point, or none if no target is.
+pub spec fn Layout.shows(self, shown: Size?, point: Point) -> Bool {
+  (if shown is some(index) { @exposes(index, point) }) and every index in 0..@targets.size {
+    if @exposes(index, point) { shown == some(index) }
+  }
 }
 
 pub spec fn is_in_patch(point: Point, patches: [Patch], index: Int) -> Bool {

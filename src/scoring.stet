@@ -45,6 +45,7 @@ pub fn candidates(layout: Layout, touch: Touch, aim: Touch, min_size: Length) ->
     }
   }
 
+  under_aim = layout.target_at(aim.center)
   var found = List<Candidate>()
   for at, patch in layout.patches {
     invariant every i in 0..at {
@@ -62,8 +63,8 @@ pub fn candidates(layout: Layout, touch: Touch, aim: Touch, min_size: Length) ->
     }
 
     if layout.targets[patch.owner].kind is :inert { continue }
-    is_enlarged = is_in_margin(aim.center, layout, patch, min_size)
-    found.push(candidate_for(patch, is_enlarged, layout, touch, aim) else continue)
+    is_enlarged = is_in_margin(aim.center, under_aim, layout, patch, min_size)
+    found.push(candidate_for(patch, is_enlarged, under_aim, layout, touch, aim) else continue)
   }
 
   found
@@ -74,11 +75,12 @@ pub fn candidates(layout: Layout, touch: Touch, aim: Touch, min_size: Length) ->
 pub inline fn candidate_for(
   patch: Patch,
   is_enlarged: Bool,
+  under_aim: Size?,
   layout: Layout,
   touch: Touch,
   aim: Touch,
 ) -> Candidate? {
-  proved require layout.patches.has(patch)
+  proved require layout.patches.has(patch), layout.shows(under_aim, aim.center)
   claim if result is some(candidate) {
     candidate.target == patch.owner
       and layout.exposes(patch.owner, candidate.point)
@@ -94,7 +96,7 @@ pub inline fn candidate_for(
   is_touched = overlaps_any(touch, patch.parts)
   if not (is_touched or is_enlarged or overlaps_any(aim, patch.parts)) { return none }
   covered = coverage(patch.parts, bounding_box(patch.parts), aim)
-  if covered < solid_coverage and is_on_panel_over(aim.center, layout, patch.owner) { return none }
+  if covered < solid_coverage and is_panel_over(under_aim, layout, patch.owner) { return none }
   Candidate {
     target: patch.owner,
     point,
@@ -107,11 +109,14 @@ pub inline fn candidate_for(
 
 // An inert target has no score to compete with. Without this test, a tap on a dialog's panel would
 // go to any link that it grazed on the page behind.
-fn is_on_panel_over(point: Point, layout: Layout, target: Size) -> Bool {
-  proved require target < layout.targets.size
-  claim result == is_behind_panel(point, layout, target)
+fn is_panel_over(shown: Size?, layout: Layout, target: Size) -> Bool {
+  proved require target < layout.targets.size,
+    if shown is some(other) { other < layout.targets.size }
+  claim every point: Point {
+    if layout.shows(shown, point) { result == is_behind_panel(point, layout, target) }
+  }
 
-  other = layout.target_at(point) else return false
+  other = shown else return false
   layout.targets[other].kind is :inert and is_in_front(layout.targets, other, target)
 }
 

@@ -51,7 +51,7 @@ fn check(picture: Str, back_first: List<Target>) {
   })
 
   for touch in touches {
-    compare("{picture}, 20 touches at {touch.center.x}, {touch.center.y}", orders.size, order => {
+    compare("{picture}, 20 of {touch}", orders.size, order => {
       for _ in 0..20 { _ = screens[order].resolve(touch) }
     })
   }
