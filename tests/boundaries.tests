@@ -1,0 +1,29 @@
+// Touches that are exactly on a line that a rule draws, where rounding mustn't pick the side.
+import touchtargets { Hit, Kind, Outcome, Point, Rect, Screen, Target, Touch }
+
+const phone = Rect(0, 0, 400, 800)
+
+fn box(left: Int, top: Int, width: Int, height: Int, kind: Kind = :ordinary) -> Target {
+  Target { boxes: [Rect(left, top, width, height)], kind }
+}
+
+fn hit_on(target: Size, x: Int, y: Int) -> Outcome { :hit(Hit { target, point: Point(x, y) }) }
+
+// The button gets 5/12 of the most that it could across, and 3/5 down.
+test "exactly a quarter of the pressure reaches a button from a panel" {
+  screen = Screen(phone, [box(104, 101, 20, 20), box(0, 0, 101, 800, :inert)])
+  expect screen.resolve(Touch(100, 100, 18)) == hit_on(0, 104, 101)
+  expect screen.resolve(Touch(100, 99, 18)) == :miss
+}
+
+test "it does in a finer unit too, where one unit less is still a graze" {
+  k = each(3, 1001, 54_321, 1_234_567)
+  screen = Screen(Rect(0, 0, 400 * k, 800 * k), [
+    box(104 * k, 101 * k, 20 * k, 20 * k),
+    box(0, 0, 101 * k, 800 * k, :inert),
+  ])
+
+  (middle, radius) = (100 * k + k / 2, 18 * k + k / 2)
+  expect screen.resolve(Touch(middle, middle, radius)) == hit_on(0, 104 * k, 101 * k)
+  expect screen.resolve(Touch(middle, middle - 1, radius)) == :miss
+}
