@@ -27,3 +27,12 @@ test "it does in a finer unit too, where one unit less is still a graze" {
   expect screen.resolve(Touch(middle, middle, radius)) == hit_on(0, 104 * k, 101 * k)
   expect screen.resolve(Touch(middle, middle - 1, radius)) == :miss
 }
+
+test "the earlier of two mirrored buttons wins a second try that's exactly between them" {
+  (left, right) = (box(180, 390, 20, 40), box(201, 390, 20, 40))
+  notches = Target { boxes: [Rect(194, 398, 4, 5), Rect(203, 398, 4, 5)], kind: :inert }
+  (first, second, x) = each((left, right, 199), (right, left, 201))
+  screen = Screen(phone, [first, second, notches])
+  :magnify(magnifier) = screen.resolve(Touch(200, 400, 20)) else panic("it's between them")
+  expect screen.retry(magnifier, Touch(200, 399, 20)) == Hit { target: 0, point: Point(x, 400) }
+}
