@@ -36,3 +36,24 @@ test "the earlier of two mirrored buttons wins a second try that's exactly betwe
   :magnify(magnifier) = screen.resolve(Touch(200, 400, 20)) else panic("it's between them")
   expect screen.retry(magnifier, Touch(200, 399, 20)) == Hit { target: 0, point: Point(x, 400) }
 }
+
+// Returns who a magnifier asks about, for a touch at x = 200 between two tall strips.
+fn asked_about(first: Rect, second: Rect, radius: Int) -> List<Size> {
+  screen = Screen(phone, [Target { boxes: [first] }, Target { boxes: [second] }])
+  if screen.resolve(Touch(200, 400, radius)) is :magnify(magnifier) {
+    magnifier.contenders
+  } else {
+    []
+  }
+}
+
+// Each scores 2/5, with a different coverage and from a different distance.
+test "the earlier target leads a tie between unlike shapes too" {
+  (narrow, wide) = (Rect(180, 0, 15, 800), Rect(202, 0, 45, 800))
+  expect asked_about(narrow, wide, 22) == [0, 1] and asked_about(wide, narrow, 22) == [0, 1]
+}
+
+// They score 62/99 and 217/495.
+test "exactly 70% of the best score makes a rival" {
+  expect asked_about(Rect(186, 0, 14, 800), Rect(202, 0, 18, 800), 15) == [0, 1]
+}
