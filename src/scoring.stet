@@ -7,11 +7,17 @@ import ./geometry {
 }
 import ./layout { Layout, Patch, is_in_front, is_patch_of }
 import ./target { is_over }
-import ./touch { Touch, half_width, is_in_contact, most_pressure_on, overlaps_any, pressure_on }
+import ./touch {
+  Pressure, Touch, diameter, is_in_contact, most_pressure_on, overlaps_any, pressure_on,
+}
+
+// Coverage is a whole number, out of this. If it were larger, working it out for a fingertip would
+// take more than 128 bits, which is slow.
+const full_coverage: i128 = 1 << 90
 
 // A finger that has less than this coverage of a target only grazes it. An aim that's in a small
 // target's margin counts for this much, so it beats a graze of a neighbor but not a press.
-const solid_coverage = 0.25
+const solid_coverage = full_coverage / 4
 
 pub type Positive = Int where it >= 1
 
@@ -101,8 +107,8 @@ pub inline fn candidate_for(
     target: patch.owner,
     point,
     thickness: thickness_at(Touch { ..aim, center: point }, patch.parts),
-    score: (if is_enlarged { max(covered, solid_coverage) } else { covered })
-      * closeness(point, aim),
+    score: F64(if is_enlarged { max(covered, solid_coverage) } else { covered })
+      / F64(full_coverage) * closeness(point, aim),
     is_pressed: is_touched and covered >= solid_coverage,
   }
 }
@@ -133,16 +139,24 @@ fn thickness_at(touch: Touch, parts: [Rect]) -> Positive {
 
 // The pressure on the parts, as a share of the most that something of their size could get. Plain
 // pressure would let a large target beat a small one even with the finger squarely on the small
-// one.
-fn coverage(parts: [Rect], extent: Rect, aim: Touch) -> F64 {
-  var pressure = 0.0
-  for part in parts { pressure += pressure_on(aim, part) }
-  pressure / most_pressure_on(aim, extent)
+// one. It's rounded down, and only once, so it's below a quarter just when the exact share is.
+fn coverage(parts: [Rect], extent: Rect, aim: Touch) -> i128 {
+  proved require not extent.is_empty()
+  claim 0 <= result <= full_coverage
+
+  most = most_pressure_on(aim, extent)
+  var pressure: i128 = 0
+  for part in parts {
+    pressure += pressure_on(aim, part)
+    if pressure >= most { return full_coverage }  // The other parts can't have any.
+  }
+
+  full_coverage.mul_div(pressure, most, :floor) else never
 }
 
 // This is 1 at the middle of the finger, and a half at its edge.
 fn closeness(point: Point, aim: Touch) -> F64 {
-  half_width(aim) / (half_width(aim) + F64(point.squared_distance(aim.center)).sqrt())
+  F64(diameter(aim)) / (F64(diameter(aim)) + 2.0 * F64(point.squared_distance(aim.center)).sqrt())
 }
 
 pub spec fn is_sound(candidate: Candidate, layout: Layout, touch: Touch) -> Bool {

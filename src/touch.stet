@@ -8,6 +8,9 @@ pub data Touch { center: Point, radius: Length }
 // How far from what they aim at a person's touches land. For someone who lands low, y is positive.
 pub data Offset { x: Coordinate = 0, y: Coordinate = 0 }
 
+// All of a finger's pressure comes to 4 times the fourth power of its diameter.
+pub type Pressure = i128 where 0 <= it < 1 << 126
+
 pub fn Touch.new(x: Coordinate, y: Coordinate, radius: Length) -> Touch {
   Touch { center: Point { x, y }, radius }
 }
@@ -36,30 +39,36 @@ pub fn overlaps_any(touch: Touch, rects: [Rect]) -> Bool {
   rects.any(rect => touch.overlaps(rect))
 }
 
-// Returns the share of the finger's pressure that falls on the rectangle, from 0 to 1. A fingertip
-// presses hardest in the middle, so along each axis, the pressure falls evenly to 0 at the radius.
-pub fn pressure_on(touch: Touch, rect: Rect) -> F64 {
-  share_between(rect.left - touch.center.x, rect.right - touch.center.x, touch)
-    * share_between(rect.top - touch.center.y, rect.bottom - touch.center.y, touch)
+// Returns the pressure that falls on the rectangle. A fingertip presses hardest in the middle, so
+// along each axis, the pressure falls evenly to 0 at the radius. It's a whole number, so that the
+// pressures on pieces add up to just the same however they're cut.
+pub fn pressure_on(touch: Touch, rect: Rect) -> Pressure {
+  i128(pressure_along(rect.left, rect.right, touch.center.x, touch))
+    * pressure_along(rect.top, rect.bottom, touch.center.y, touch)
 }
 
-// Returns the share that a rectangle of this size would get if the finger were centered on it.
-pub fn most_pressure_on(touch: Touch, rect: Rect) -> F64 {
-  4.0 * share_within(F64(rect.width()) / 2.0, touch) * share_within(F64(rect.height()) / 2.0, touch)
+// Returns the pressure that a rectangle of this size would get if the finger were centered on it.
+pub fn most_pressure_on(touch: Touch, rect: Rect) -> Pressure {
+  4 * i128(pressure_within(rect.width(), touch)) * pressure_within(rect.height(), touch)
 }
 
-// The distance from the middle of the center's cell to the far side of the last cell in contact.
-pub fn half_width(touch: Touch) -> F64 { F64(touch.radius) + 0.5 }
+// How many cells the contact spans, which is also how many half cells its edge is from its middle.
+pub fn diameter(touch: Touch) -> Int { 2 * touch.radius + 1 }
 
-// The two edges are measured from the start of the center's cell.
-fn share_between(from: Int, to: Int, touch: Touch) -> F64 {
-  share_within(F64(to) - 0.5, touch) - share_within(F64(from) - 0.5, touch)
+// The pressure along one axis, on the cells from `from` up to `to`.
+fn pressure_along(from: Coordinate, to: Coordinate, center: Coordinate, touch: Touch) -> Int {
+  claim 0 <= result <= 8_000_000_008_000_000_002
+
+  if to <= from { return 0 }
+  pressure_within(2 * (to - center) - 1, touch) - pressure_within(2 * (from - center) - 1, touch)
 }
 
-// The share of one axis between the finger's middle and this distance, with the distance's sign.
-fn share_within(distance: F64, touch: Touch) -> F64 {
-  fraction = (distance / half_width(touch)).clamp(-1.0, 1.0)
-  fraction - fraction * fraction.abs() / 2.0
+// The pressure along one axis, from the finger's middle to this many half cells away, with their
+// sign.
+fn pressure_within(halves: Int, touch: Touch) -> Int {
+  beyond = diameter(touch) - halves.clamp(-diameter(touch), diameter(touch)).abs()
+  within = diameter(touch) * diameter(touch) - beyond * beyond
+  if halves < 0 { -within } else { within }
 }
 
 pub spec fn is_in_contact(point: Point, touch: Touch) -> Bool {

@@ -70,8 +70,11 @@ fn remoteness(score: Score, radius: Int) -> F64 {
   F64(2 * radius + 1) + 2.0 * F64(score.squared_distance).sqrt()
 }
 
+// Half are strips from top to bottom, whose scores are simpler fractions, and so meet more often.
 fn random_box(edit rng: random.Rng, size: Int) -> Rect {
-  Rect(rng.between(-1, 11), rng.between(-1, 11), rng.between(1, size), rng.between(1, size))
+  (left, width) = (rng.between(-1, 11), rng.between(1, size))
+  if rng.below(2) == 0 { return Rect(left, 0, width, 13) }
+  Rect(left, rng.between(-1, 11), width, rng.between(1, size))
 }
 
 // Two or three targets, with an inert one in front that cuts them into pieces.
@@ -100,7 +103,7 @@ fn check(layout: Layout, touch: Touch, min_size: Length, edit seen: Map<Line, In
 
 test "grazes, ties and rivals agree with exact arithmetic" {
   var rng = random.new(1), seen = Map<Line, Int>()
-  for _ in 0..1000 {
+  for _ in 0..3000 {
     (layout, min_size) = (random_layout(edit rng), rng.below(12))
     for aim in points_of(bounds) {
       check(layout, Touch { center: aim, radius: rng.below(8) }, min_size, edit seen)
