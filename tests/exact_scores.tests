@@ -112,3 +112,32 @@ test "grazes, ties and rivals agree with exact arithmetic" {
 
   for line in Line.all { expect seen[line] > 20 }
 }
+
+// Unlike shapes seldom meet on a line by chance, so this looks for the pairs that do.
+test "so does each pair of strips that ties, or has scores of 7 to 10" {
+  row = Rect(-50, 0, 100, 1)
+  var seen = Map<Line, Int>(), ignored = Map<Line, Int>()
+  for radius in 0..=15 {
+    touch = Touch(0, 0, radius)
+    var strips = List<(Rect, Score)>()
+    for left in -radius..=radius {
+      for width in 1..=2 * radius + 1 {
+        strip = Rect(left, 0, width, 1)
+        alone = Layout(row, [Target { boxes: [strip] }])
+        score = score_of(alone.patches[0], alone, touch, 0, edit ignored) else panic("it's touched")
+        strips.push((strip, score))
+      }
+    }
+
+    for (first, a) in strips {
+      for (second, b) in strips {
+        if first.overlaps(second) { continue }
+        if compare(a, 10, b, radius) != 0.0 and compare(a, 7, b, radius) != 0.0 { continue }
+        layout = Layout(row, [Target { boxes: [first] }, Target { boxes: [second] }])
+        check(layout, touch, 0, edit seen)
+      }
+    }
+  }
+
+  expect seen[:tie] > 1000 and seen[:rival] > 20
+}
