@@ -38,6 +38,7 @@ Rules 10 and 12 are read with the same recent target passed, hosts or no hosts.
 - If the best candidate is destructive and is only grazed, or is reached only by its margin or the offset, the answer is a magnifier, even with no rival.
 - A destructive target that would win a first try, but for rule 15, gets a magnifier too. It lists that target alone, around the box that scored best. The aim may be on any of its boxes. A second try has no such rule.
 - A rival is another target with at least 70% of the best score.
+- Rounding never moves an exact quarter, an exact 70% or an exact tie to the other side of its rule. Scores that differ by a few parts in a billion may be taken as equal.
 - If the best candidate is destructive and the aim is on an exposed part of another target, ordinary or destructive, it's a close call whatever the scores. The contenders are the destructive target, its rivals and the target under the aim, each once and best first. An aim on blank space or on an inert target adds no contender.
 - A destructive target can win at once if the finger touches it and the offset puts the aim on it, even with the finger centered on something else. One point of contact is enough.
 - A target that names a host is its guest, and so are its own guests, at any depth. A name is ignored if that position isn't in the list, if either target is inert, or if the named one isn't behind the one that names it. A host that doesn't show still links its guests to its own hosts.

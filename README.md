@@ -161,8 +161,8 @@ That leaving the names out gives the same answer as ignoring them is only tested
 - No call panics if its numbers are in range, including the right and bottom edges of each `Rect(…)`.
 
 ## What's only tested
-- The scores, and so which of several targets in reach wins, which of its boxes gets the point, and what counts as a graze.
-- Whether a touch with several targets in reach gets a hit, a magnifier or a miss, and who wins a close second try. Two steps of that are proved by themselves. The one that picks rivals keeps just those with at least 70% of the leader's score. The one that places a magnifier keeps every contender, and doesn't give up if their points fit in half the screen's width and height. If they don't fit, the touch misses, even where a host gave way.
+- The scores, and so which of several targets in reach wins, which of its boxes gets the point, and what counts as a graze. tests/exact_scores.tests compares grazes, ties and rivals with exact arithmetic.
+- Whether a touch with several targets in reach gets a hit, a magnifier or a miss, and who wins a close second try. Two steps of that are proved by themselves. The one that picks rivals keeps just those with at least 70% of the leader's score, rounded down as scores are. The one that places a magnifier keeps every contender, and doesn't give up if their points fit in half the screen's width and height. If they don't fit, the touch misses, even where a host gave way.
 - Which guest wins when a host gives way, whether that takes a magnifier, and the order of its contenders. src/first_try.tests compares those with a model.
 - Which box of a recent target gets the point. src/recent.tests compares that with a model.
 - That hosts change nothing in a second try, in learning or in `exposed_parts`.

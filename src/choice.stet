@@ -10,7 +10,7 @@ import ./scoring {
 import ./touch { Offset, Touch, aim_of, aimed, is_in_contact, overlaps_any }
 
 // A candidate can't be told apart from the best one if it has this share of its score.
-const rival_share = 0.7
+const rival_percent = 70
 
 // `target` is a position in the caller's list, and `point` is the corrected point.
 pub data Hit { target: Size, point: Point }
@@ -90,7 +90,7 @@ pub fn decide(all: [Candidate], layout: Layout, aim: Point) -> Choice {
 
   claim if not all.is_empty() and layout.targets[best_of(all).target].kind is :ordinary {
     (result is :sure(_)) == every candidate in all {
-      if candidate.score >= 0.7 * best_of(all).score { candidate.target == best_of(all).target }
+      if candidate.score >= 7 * best_of(all).score / 10 { candidate.target == best_of(all).target }
     }
   }
 
@@ -202,17 +202,21 @@ pub fn front_runners(all: [Candidate]) -> List<Candidate> {
     any candidate in all { identical(candidate, runner) }
   }
 
-  // NOTES.md gives the share, which is written out here so that a slip in the constant shows.
-  claim every at in 1..result.size { result[at].score >= 0.7 * result[0].score }
+  // NOTES.md gives the share, which is written out here so that a slip in the constant shows. It's
+  // rounded down as the scores are, or one that has exactly that share could fall short.
+  claim every at in 1..result.size { result[at].score >= 7 * result[0].score / 10 }
   claim every candidate in all {
-    if candidate.score >= 0.7 * result[0].score {
+    if candidate.score >= 7 * result[0].score / 10 {
       any runner in result { identical(candidate, runner) }
     }
   }
 
   ranked = all.sorted_by(candidate => -candidate.score)
   best = ranked.first() else return []
-  [best] + ranked[1..].filter(candidate => candidate.score >= rival_share * best.score)
+  proof best_is_first(all)
+  prove every candidate in all { best.score >= candidate.score }
+  prove any at in 0..all.size { is_first_best(all, at) and identical(all[at], best) }
+  [best] + ranked[1..].filter(candidate => candidate.score >= best.score * rival_percent / 100)
 }
 
 // The earliest candidate with the highest score.

@@ -33,7 +33,7 @@ fn is_near_middle(aim: Int, places: [Int], min_size: Int) -> Bool {
 fn among_guests(all: [Candidate], host: Candidate, targets: [Target]) -> Choice {
   ranked = all.sorted_by(candidate => -candidate.score)
   best = ranked[0]
-  close = ranked.filter(candidate => candidate.score >= 0.7 * best.score)
+  close = ranked.filter(candidate => candidate.score >= 7 * best.score / 10)
   if close.all(other => other.target == best.target) and targets[best.target].kind == :ordinary {
     return :sure(Hit { target: best.target, point: best.point })
   }

@@ -1,7 +1,7 @@
 const phone = Rect(0, 0, 400, 800)
 
 fn contender(target: Size, x: Int, y: Int, thickness: Positive = 18) -> Candidate {
-  Candidate { target, point: Point(x, y), thickness, score: 1.0, is_pressed: true }
+  Candidate { target, point: Point(x, y), thickness, score: 1, is_pressed: true }
 }
 
 test "a magnifier is centered on its contenders, and makes them large enough for a finger" {

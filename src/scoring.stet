@@ -21,11 +21,15 @@ const solid_coverage = full_coverage / 4
 
 pub type Positive = Int where it >= 1
 
+// A score is an exact fraction, rounded down. So equal ones stay equal, which floats wouldn't.
+// It can only be compared with others for the same touch.
+pub type Score = i128 where 0 <= it <= full_coverage
+
 pub data Candidate {
   target: Size,
   point: Point,         // This is the exposed point that's closest to the aim.
   thickness: Positive,  // This is how thick the target is around that point.
-  score: F64,
+  score: Score,
   is_pressed: Bool,  // The finger really touches it, and its aim does more than graze it.
 }
 
@@ -107,8 +111,8 @@ pub inline fn candidate_for(
     target: patch.owner,
     point,
     thickness: thickness_at(Touch { ..aim, center: point }, patch.parts),
-    score: F64(if is_enlarged { max(covered, solid_coverage) } else { covered })
-      / F64(full_coverage) * closeness(point, aim),
+    score: (if is_enlarged { max(covered, solid_coverage) } else { covered })
+      / remoteness(point, aim),
     is_pressed: is_touched and covered >= solid_coverage,
   }
 }
@@ -154,9 +158,13 @@ fn coverage(parts: [Rect], extent: Rect, aim: Touch) -> i128 {
   full_coverage.mul_div(pressure, most, :floor) else never
 }
 
-// This is 1 at the middle of the finger, and a half at its edge.
-fn closeness(point: Point, aim: Touch) -> F64 {
-  F64(diameter(aim)) / (F64(diameter(aim)) + 2.0 * F64(point.squared_distance(aim.center)).sqrt())
+// This grows evenly with the distance, and is twice as much at the finger's edge as at its middle.
+// It's exact for a whole distance, and good to nine digits for any other. Those others are
+// irrational, so they can only tie with the same distance.
+fn remoteness(point: Point, aim: Touch) -> Positive {
+  scale = 1 << (31 - diameter(aim).bit_width())
+  halves = F64(diameter(aim)) + 2.0 * F64(point.squared_distance(aim.center)).sqrt()
+  (halves * F64(scale)).to_int_clamped(1, Int.max_value())  // It's always from 2^30 to 2^63.
 }
 
 pub spec fn is_sound(candidate: Candidate, layout: Layout, touch: Touch) -> Bool {

@@ -10,7 +10,7 @@ test "a finger that's squarely on a target gives it full marks, whatever its siz
   half = each(0, 4, 50)
   box = Rect(100 - half, 100 - half, 2 * half + 1, 2 * half + 1)
   [candidate] = scored([Target { boxes: [box] }], Touch(100, 100, 20)) else panic("one candidate")
-  expect (candidate.score - 1.0).abs() < 1e-9
+  expect candidate.score == full_coverage / remoteness(Point(100, 100), Touch(100, 100, 20))
   expect candidate.is_pressed and candidate.point == Point(100, 100)
   expect candidate.thickness == 2 * half + 1
 }
@@ -18,7 +18,7 @@ test "a finger that's squarely on a target gives it full marks, whatever its siz
 test "a score falls as the finger moves away, until the target is out of reach" {
   targets = [Target { boxes: [Rect(0, 0, 100, 100)] }]
   scores = [70, 90, 100, 110, 119].map(x => scored(targets, Touch(x, 50, 20))[0].score)
-  for i in 1..scores.size { expect scores[i - 1] > scores[i] > 0.0 }
+  for i in 1..scores.size { expect scores[i - 1] > scores[i] > 0 }
   expect scored(targets, Touch(120, 50, 20)).is_empty()
 }
 

@@ -17,8 +17,8 @@ pub proof fn best_stays_best(all: [Candidate], is_kept: fn(Candidate) -> Bool) {
     spec later = all[at + 1..].filter(is_kept)
     spec kept = all.filter(is_kept)
     prove identical(all[at], best_of(all))
-    prove every other in earlier { outranks(all[at], other) }
-    prove every other in later { not outranks(other, all[at]) }
+    prove every other in earlier { all[at].score > other.score }
+    prove every other in later { all[at].score >= other.score }
     best_is_first(kept)
   }
 }
@@ -31,16 +31,11 @@ proof fn best_is_first(all: [Candidate]) {
   }
 
   spec best = best_of(all)
-  prove every candidate in all { not outranks(candidate, best) }
+  prove every candidate in all { best.score >= candidate.score }
 }
 
 spec fn is_first_best(all: [Candidate], at: Int) -> Bool {
   0 <= at < all.size and every other in 0..all.size {
-    if other < at { outranks(all[at], all[other]) } else { not outranks(all[other], all[at]) }
+    if other < at { all[at].score > all[other].score } else { all[at].score >= all[other].score }
   }
-}
-
-// A sort puts a NaN last.
-spec fn outranks(a: Candidate, b: Candidate) -> Bool {
-  a.score > b.score or (b.score.is_nan() and not a.score.is_nan())
 }
