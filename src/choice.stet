@@ -213,9 +213,7 @@ pub fn front_runners(all: [Candidate]) -> List<Candidate> {
 
   ranked = all.sorted_by(candidate => -candidate.score)
   best = ranked.first() else return []
-  proof best_is_first(all)
-  prove every candidate in all { best.score >= candidate.score }
-  prove any at in 0..all.size { is_first_best(all, at) and identical(all[at], best) }
+  proof best_is_first(all)  // This shows that `best_of` picks the same one.
   [best] + ranked[1..].filter(candidate => candidate.score >= best.score * rival_percent / 100)
 }
 

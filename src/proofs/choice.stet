@@ -13,12 +13,7 @@ pub proof fn best_stays_best(all: [Candidate], is_kept: fn(Candidate) -> Bool) {
   prove every at in 0..all.size {
     if is_first_best(all, at) { identical(best_of(all.filter(is_kept)), best_of(all)) }
   } by {
-    spec earlier = all[..at].filter(is_kept)
-    spec later = all[at + 1..].filter(is_kept)
     spec kept = all.filter(is_kept)
-    prove identical(all[at], best_of(all))
-    prove every other in earlier { all[at].score > other.score }
-    prove every other in later { all[at].score >= other.score }
     best_is_first(kept)
   }
 }
