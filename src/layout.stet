@@ -186,6 +186,7 @@ fn uncovered(frame: Frame, frames: [Frame], targets: [Target]) -> List<Rect> {
   for other in frames {
     if other.rect.overlaps(frame.rect) and is_in_front(targets, other.owner, frame.owner) {
       parts = subtract(parts, other.rect)
+      if parts.is_empty() { break }
     }
   }
 
