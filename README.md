@@ -120,7 +120,7 @@ These hold for every screen, touch, offset, recent target and `min_size`. The *a
 - A hit's point is in an exposed part of its target: inside one of its boxes, its clip and the screen, and under nothing else. So a covered target never wins. Nor does an inert one.
 - A touch that's wholly on the exposed parts of one target, which isn't inert, chooses that target. Contact that hangs off the screen doesn't count against it, but a touch that's centered off the screen misses.
 - A destructive target is chosen only if the touch is wholly on it, or if the finger touches it and the aim is on an exposed part of it.
-- If the scores favor a destructive target without that, you get a magnifier for it alone, on any screen that's at least 2 by 2. Any other winner by the scores stands, unless hosts change it.
+- If the scores would choose a destructive target without that, you get a magnifier for it alone, on any screen that's at least 2 by 2. Any other target that they would choose is chosen, unless hosts change that.
 - A target is chosen only if it's *in reach*: the finger touches it, or would if it were centered on the aim, or the aim is in the margin that your `min_size` gives it in free space.
 - If an ordinary target is the only one in reach, it's chosen, unless the aim is on an inert target in front of it.
 - A hit's point is the exposed point that's closest to the aim in one of its target's boxes. Another of its boxes may be closer.
@@ -158,7 +158,7 @@ That leaving the names out gives the same answer as ignoring them is only tested
 - Along each axis, learning never takes an offset further than `min_size` from 0, or further out if it started beyond that.
 - Learning only moves an offset toward how far the touch landed from the middle of the part that was aimed at, whichever of the target's `exposed_parts` that was. So apart from rounding, taps in the middle of a part never teach an offset.
 - `exposed_parts` returns all that's exposed of a target, and nothing else.
-- No call panics if its numbers are in range, including the right and bottom edges of each `Rect(…)`.
+- No call panics if its numbers are in range, including the right and bottom edges of each `Rect(…)`. The exception is `Rect.nearest`, which you don't need, and which requires a rectangle that isn't empty.
 
 ## What's only tested
 - The scores, and so which of several targets in reach wins, which of its boxes gets the point, and what counts as a graze. tests/exact_scores.tests compares grazes, ties and rivals with exact arithmetic.

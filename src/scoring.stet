@@ -7,9 +7,7 @@ import ./geometry {
 }
 import ./layout { Layout, Patch, is_in_front, is_patch_of }
 import ./target { is_over }
-import ./touch {
-  Pressure, Touch, diameter, is_in_contact, most_pressure_on, overlaps_any, pressure_on,
-}
+import ./touch { Touch, diameter, is_in_contact, most_pressure_on, overlaps_any, pressure_on }
 
 // Coverage is a whole number, out of this. If it were larger, working it out for a fingertip would
 // take more than 128 bits, which is slow.

@@ -57,7 +57,7 @@ pub fn diameter(touch: Touch) -> Int { 2 * touch.radius + 1 }
 
 // The pressure along one axis, on the cells from `from` up to `to`.
 fn pressure_along(from: Coordinate, to: Coordinate, center: Coordinate, touch: Touch) -> Int {
-  claim 0 <= result <= 8_000_000_008_000_000_002
+  claim 0 <= result <= 8_000_000_008_000_000_002  // That's twice the largest diameter squared.
 
   if to <= from { return 0 }
   pressure_within(2 * (to - center) - 1, touch) - pressure_within(2 * (from - center) - 1, touch)

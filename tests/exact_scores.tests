@@ -3,7 +3,7 @@
 import random
 import /src/choice { front_runners }
 import /src/enlarge { is_in_margin }
-import /src/geometry { Length, Point, Rect, bounding_box }
+import /src/geometry { Length, Rect, bounding_box }
 import /src/layout { Layout, Patch }
 import /src/scenes { points_of }
 import /src/scoring { candidates }
