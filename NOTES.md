@@ -4,23 +4,16 @@
 None.
 
 ## Rules that must always hold
-1. The point that I'm given is on a part of my target that I can see.
-2. If my finger is wholly on one target, I get that target, whatever my habit and whatever is beside it.
-3. I never get a target that's covered, clipped away or off the screen.
-4. I never get a destructive target that my finger didn't touch.
+1. The point that I'm given is on a part of my target that I can see. So I never get a target that's covered, clipped away or off the screen. That holds in a magnifier too, for what it shows.
+2. If my finger is wholly on one target, I get that target, whatever my habit and whatever is beside it. That holds in a magnifier too, for what it shows.
+3. A first try never gives me a destructive target unless my finger is wholly on it, or touches it with my aim on it.
+4. A second try never gives me a destructive target that my finger didn't touch in the magnifier. It never gives me one while I'm aiming at another target that I could have chosen, unless my finger is wholly on the destructive one. And it never gives me one that the magnifier didn't ask about, unless my finger is centered on it.
 5. A magnifier fits on the screen, and shows every target that it's asking me about. A precise enough touch can choose each of them.
-6. Rules 1 to 4 hold in a magnifier too, for what it shows.
-7. If I land in the middle of a part of my target that I can see, I'm not taught an offset.
-8. A magnifier never gives me a destructive target that it didn't ask about, unless my finger is centered on it.
-9. I never get a destructive target while I'm aiming at another target that I could have chosen, unless my finger is wholly on the destructive one. That holds in a magnifier too.
-10. Naming hosts never makes a first try give me a destructive target that it wouldn't have given me without them.
-11. If I aim on a host at its middle, and would get it with no hosts named and no recent target, I still get it.
-12. If my finger touches no guest, I get just what I'd get with no hosts named.
-13. If no recent target is passed, none of the rules for one applies.
-14. A recent target changes my answer only from a magnifier that lists it to a hit on it, and never if it's destructive.
-15. A first try never gives me a destructive target unless my aim is on it, or my finger is wholly on it.
-
-Rules 10 and 12 are read with the same recent target passed, hosts or no hosts.
+6. If I land in the middle of a part of my target that I can see, I'm not taught an offset.
+7. Naming hosts never makes a first try give me a destructive target that it wouldn't have given me without them, with the same recent target.
+8. If I aim on a host at its middle, and would get it with no hosts named and no recent target, I still get it.
+9. If my finger touches no guest, I get just what I'd get with no hosts named and the same recent target.
+10. A recent target changes my answer only from a magnifier that lists it to a hit on it, and never if it's destructive.
 
 ## Other rules
 - The contact is every point within the radius of the center. A radius of 0 is just the center.

@@ -152,7 +152,7 @@ pub fn Screen.resolve(
   spec plain = @plain_answer(touch, offset, recent)
   claim hosts_matter(touch, offset, @layout, @min_size) or identical(result, plain)
 
-  // These are rules 10, 11 and 12 in NOTES.md.
+  // These are rules 7, 8 and 9 in NOTES.md.
   claim if result is :hit(hit) and @layout.targets[hit.target].kind is :destructive {
     plain is :hit(same) and same == hit
   }
@@ -169,7 +169,7 @@ pub fn Screen.resolve(
     identical(result, plain)
   }
 
-  // These are rules 13 and 14, where `usual` is the answer that knows nothing of a recent target.
+  // This is rule 10, where `usual` is the answer that knows nothing of a recent target.
   spec usual = @outcome_of(first_try(@layout, touch, offset, @min_size), touch)
   claim identical(result, usual)
     or (result is :hit(hit)

@@ -204,7 +204,7 @@ test "a palm misses if the guests are too far apart to magnify" {
   expect Screen(phone, targets).resolve(Touch(312, 126, 5000)) == :miss
 }
 
-// These are rules 10 to 12 in NOTES.md, and that only a first try looks at hosts.
+// These are rules 7 to 9 in NOTES.md, and that only a first try looks at hosts.
 test "on varied screens, naming hosts does no harm" {
   var rng = random.new(1), changed = 0, middles = 0
   for _ in 0..2000 {
