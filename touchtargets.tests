@@ -1,4 +1,4 @@
-const phone = Rect(0, 0, 400, 800)
+import /tests/helpers { phone }
 
 fn links() -> List<Target> {
   List.filled_by(3, i => Target { boxes: [Rect(0, 100 + 18 * i, 200, 18)] })

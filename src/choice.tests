@@ -1,11 +1,6 @@
 import ./scenes { Place, Sketch, Span, painted, points_of, small_screen, targets_of }
-import ./target { Kind, Target }
-
-const phone = Rect(0, 0, 400, 800)
-
-fn box(left: Int, top: Int, width: Int, height: Int, kind: Kind = :ordinary) -> Target {
-  Target { boxes: [Rect(left, top, width, height)], kind }
-}
+import ./target { Target }
+import /tests/helpers { box, phone }
 
 fn choice(targets: [Target], touch: Touch, offset: Offset = Offset {}) -> Choice {
   choose(Layout(phone, targets), touch, offset, 44)

@@ -1,4 +1,4 @@
-const phone = Rect(0, 0, 400, 800)
+import /tests/helpers { phone }
 
 fn contender(target: Size, x: Int, y: Int, thickness: Positive = 18) -> Candidate {
   Candidate { target, point: Point(x, y), thickness, score: 1, is_pressed: true }

@@ -1,6 +1,5 @@
 import ./target { Target }
-
-const phone = Rect(0, 0, 400, 800)
+import /tests/helpers { phone }
 
 fn scored(targets: [Target], touch: Touch) -> List<Candidate> {
   candidates(Layout(phone, targets), touch, touch, 0)

@@ -1,6 +1,7 @@
 // Checks that a picture takes about the same time to lay out and to touch, however it's listed.
 import random
 import touchtargets { Rect, Screen, Target, Touch }
+import /tests/helpers { box }
 
 const display = Rect(0, 0, 4000, 2000)
 
@@ -17,10 +18,6 @@ const touches = [
 ]
 
 data TooSlow { job: Text }
-
-fn box(left: Int, top: Int, width: Int, height: Int, layer: Int) -> Target {
-  Target { boxes: [Rect(left, top, width, height)], layer }
-}
 
 // Fails if one order takes more than twice as long as another. `job` is given an order's position.
 fn compare(name: Str, orders: Size, job: fn(Int)) {
@@ -58,14 +55,17 @@ fn check(picture: Str, back_first: List<Target>) {
 }
 
 fn main() {
-  check("1,000 cascaded cards", List.filled_by(1000, i => box(i, i, 900, 900, i)))
-  check("10,000 stacked cards", List.filled_by(10_000, i => box(i / 10, i / 20, 900, 900, i)))
+  check("1,000 cascaded cards", List.filled_by(1000, i => box(i, i, 900, 900, layer: i)))
+  check(
+    "10,000 stacked cards",
+    List.filled_by(10_000, i => box(i / 10, i / 20, 900, 900, layer: i)),
+  )
 
-  backgrounds = List.filled_by(30, i => box(0, 0, 4000, 2000, i))
-  icons = List.filled_by(10_000, i => box(20 * (i % 200), 20 * (i / 200), 14, 14, 30))
+  backgrounds = List.filled_by(30, i => box(0, 0, 4000, 2000, layer: i))
+  icons = List.filled_by(10_000, i => box(20 * (i % 200), 20 * (i / 200), 14, 14, layer: 30))
   check("10,000 icons on 30 backgrounds", backgrounds + icons)
 
-  across = List.filled_by(200, i => box(0, 6 * i, 4000, 2, 30))
-  down = List.filled_by(200, i => box(6 * i, 0, 2, 2000, 31))
+  across = List.filled_by(200, i => box(0, 6 * i, 4000, 2, layer: 30))
+  down = List.filled_by(200, i => box(6 * i, 0, 2, 2000, layer: 31))
   check("200 by 200 crossing strips", backgrounds + across + down)
 }

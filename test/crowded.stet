@@ -1,14 +1,11 @@
 // Times crowded screens, far beyond what an app is likely to have, and checks an answer on each.
 import touchtargets { Rect, Screen, Target, Touch }
+import /tests/helpers { box }
 
 const display = Rect(0, 0, 4000, 2000)
 const touches = 100
 
 data WrongAnswer { scene: Text }
-
-fn box(left: Int, top: Int, width: Int, height: Int) -> Target {
-  Target { boxes: [Rect(left, top, width, height)] }
-}
 
 // Icons in rows of 200, of which 100 rows fit on the display.
 fn icons(count: Size) -> List<Target> {

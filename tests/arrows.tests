@@ -2,6 +2,7 @@
 // README.md gives these figures, so change it along with them.
 import random
 import touchtargets { Rect, Screen, Target, Touch }
+import ./helpers { phone }
 
 const runs = 2000
 const up = Rect(100, 300, 24, 14)
@@ -19,7 +20,7 @@ fn percent(count: Int, total: Int) -> Int { (100 * count + total / 2) / total }
 // Returns how many runs have a magnifier after the first tap, and how many taps get the wrong
 // arrow.
 fn percentages(passes_recent: Bool) -> (Int, Int) {
-  screen = Screen(Rect(0, 0, 400, 800), [Target { boxes: [up] }, Target { boxes: [down] }])
+  screen = Screen(phone, [Target { boxes: [up] }, Target { boxes: [down] }])
 
   // Second tries have numbers of their own, so that the first ones are the same either way.
   var rng = random.new(1), retry_rng = random.new(2), interrupted = 0, wrong = 0

@@ -1,13 +1,6 @@
 // Touches that are exactly on a line that a rule draws, where rounding mustn't pick the side.
-import touchtargets { Hit, Kind, Outcome, Point, Rect, Screen, Target, Touch }
-
-const phone = Rect(0, 0, 400, 800)
-
-fn box(left: Int, top: Int, width: Int, height: Int, kind: Kind = :ordinary) -> Target {
-  Target { boxes: [Rect(left, top, width, height)], kind }
-}
-
-fn hit_on(target: Size, x: Int, y: Int) -> Outcome { :hit(Hit { target, point: Point(x, y) }) }
+import touchtargets { Hit, Point, Rect, Screen, Target, Touch }
+import ./helpers { box, contenders, hit_on, phone }
 
 // The button gets 5/12 of the most that it could across, and 3/5 down.
 test "exactly a quarter of the pressure reaches a button from a panel" {
@@ -40,11 +33,7 @@ test "the earlier of two mirrored buttons wins a second try that's exactly betwe
 // Returns who a magnifier asks about, for a touch at x = 200 between two tall strips.
 fn asked_about(first: Rect, second: Rect, radius: Int) -> List<Size> {
   screen = Screen(phone, [Target { boxes: [first] }, Target { boxes: [second] }])
-  if screen.resolve(Touch(200, 400, radius)) is :magnify(magnifier) {
-    magnifier.contenders
-  } else {
-    []
-  }
+  contenders(screen.resolve(Touch(200, 400, radius)))
 }
 
 // Each scores 2/5, with a different coverage and from a different distance.

@@ -2,8 +2,7 @@
 // the finger which opened the magnifier can too.
 import random
 import touchtargets { Kind, Magnifier, Offset, Rect, Screen, Target, Touch }
-
-const phone = Rect(0, 0, 400, 800)
+import ./helpers { phone }
 
 // The person aims at the middle of each part of the target's image, and lands off by their offset.
 fn can_win(

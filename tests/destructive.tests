@@ -1,17 +1,6 @@
 // What it takes to choose a destructive target.
-import touchtargets { Hit, Kind, Magnifier, Offset, Outcome, Point, Rect, Screen, Target, Touch }
-
-const phone = Rect(0, 0, 400, 800)
-
-fn box(left: Int, top: Int, width: Int, height: Int, kind: Kind = :ordinary) -> Target {
-  Target { boxes: [Rect(left, top, width, height)], kind }
-}
-
-fn hit_on(target: Size, x: Int, y: Int) -> Outcome { :hit(Hit { target, point: Point(x, y) }) }
-
-fn contenders(outcome: Outcome) -> List<Size> {
-  if outcome is :magnify(magnifier) { magnifier.contenders } else { [] }
-}
+import touchtargets { Hit, Kind, Magnifier, Offset, Point, Rect, Screen, Target, Touch }
+import ./helpers { box, contenders, hit_on, phone }
 
 test "a tap on a toolbar or a dialog asks about the row behind it" {
   (row, panel, y) = each(

@@ -1,28 +1,10 @@
 // Small controls that name the row, chip or card that they sit on.
 import random
-import touchtargets { Habit, Hit, Kind, Offset, Outcome, Point, Rect, Screen, Target, Touch }
+import touchtargets { Habit, Offset, Point, Rect, Screen, Target, Touch }
 import /src/geometry { bounding_box }
 import /src/hosts { host_of }
 import /src/scenes { nested_targets, points_of, small_screen, without_hosts }
-
-const phone = Rect(0, 0, 400, 800)
-
-fn box(
-  left: Int,
-  top: Int,
-  width: Int,
-  height: Int,
-  kind: Kind = :ordinary,
-  host: Int? = none,
-) -> Target {
-  Target { boxes: [Rect(left, top, width, height)], kind, host }
-}
-
-fn hit_on(target: Size, x: Int, y: Int) -> Outcome { :hit(Hit { target, point: Point(x, y) }) }
-
-fn contenders(outcome: Outcome) -> List<Size> {
-  if outcome is :magnify(magnifier) { magnifier.contenders } else { [] }
-}
+import ./helpers { box, contenders, hit_on, phone }
 
 fn unnamed(targets: [Target]) -> Screen { Screen(phone, without_hosts(targets)) }
 

@@ -4,9 +4,9 @@ import random
 import touchtargets { Offset, Rect, Screen, Target, Touch }
 import /src/choice { choose }
 import /src/layout { Layout }
+import ./helpers { phone }
 
 const taps = 100_000
-const phone = Rect(0, 0, 400, 800)
 const bin = Rect(300, 100, 16, 16)
 
 // The person aims at the middle of the box, with a shake of 8 units and no habit.

@@ -1,7 +1,8 @@
 // A simulated person with a shaky finger works a list of mail, with hosts named and without. Each
 // row has a star and a bin. README.md gives these figures, so change it along with them.
 import random
-import touchtargets { Point, Rect, Screen, Target, Touch }
+import touchtargets { Rect, Screen, Target, Touch }
+import ./helpers { phone }
 
 const taps = 2000
 const rows = 10
@@ -39,7 +40,7 @@ fn spot_for(edit rng: random.Rng, control: Control, box: Rect) -> Rect {
 
 fn use_inbox(control: Control, has_hosts: Bool, is_stylus: Bool = false) -> Tally {
   targets = inbox(has_hosts)
-  screen = Screen(Rect(0, 0, 400, 800), targets)
+  screen = Screen(phone, targets)
 
   // Second tries have numbers of their own, so that the first ones are the same in every run.
   var rng = random.new(1), retry_rng = random.new(2), tally = Tally {}

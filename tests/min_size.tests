@@ -1,12 +1,9 @@
 // A caller's `min_size` has to reach every call that uses it. Each test tries sizes on both sides
 // of the default, and looks on both sides of the line that the size draws.
 import touchtargets { Habit, Magnifier, Offset, Rect, Screen, Target, Touch }
+import ./helpers { box }
 
 const display = Rect(0, 0, 2000, 2000)
-
-fn box(left: Int, top: Int, width: Int, height: Int) -> Target {
-  Target { boxes: [Rect(left, top, width, height)] }
-}
 
 // Returns the magnifier for a touch between the two rows that meet at y = 1000.
 fn magnifier_on(screen: Screen) -> Magnifier {

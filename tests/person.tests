@@ -2,6 +2,7 @@
 // also helps, by having a simulated person with a shaky, offset finger work a crowded screen.
 import random
 import touchtargets { Habit, Offset, Rect, Screen, Target, Touch }
+import ./helpers { phone }
 
 const taps = 2000
 
@@ -16,7 +17,7 @@ fn tap_at(edit rng: random.Rng, box: Rect) -> Touch {
 
 // The habit learns from whatever was chosen, right or wrong, as in an app with no undo.
 fn use_screen(boxes: [Rect]) -> (Tally, Offset) {
-  screen = Screen(Rect(0, 0, 400, 800), boxes.map(box => Target { boxes: [box] }))
+  screen = Screen(phone, boxes.map(box => Target { boxes: [box] }))
   var rng = random.new(1), habit = Habit(), tally = Tally {}
   for _ in 0..taps {
     meant = rng.below(boxes.size)
@@ -66,7 +67,7 @@ type Taught = no_hits | all_hits | right_hits
 // A steady finger lands 12 low on a list of links. Returns how often it gets the one that it meant.
 fn right_on_a_list(taught: Taught) -> Int {
   links = List.filled_by(20, i => Rect(40, 100 + 18 * i, 200, 18))
-  screen = Screen(Rect(0, 0, 400, 800), links.map(box => Target { boxes: [box] }))
+  screen = Screen(phone, links.map(box => Target { boxes: [box] }))
   var rng = random.new(1), habit = Habit(), right = 0
   for _ in 0..taps {
     meant = rng.below(links.size)

@@ -1,25 +1,7 @@
 // Taps that come just after another, with the target that it chose passed as the recent one.
-import touchtargets { Hit, Kind, Offset, Outcome, Point, Rect, Screen, Target, Touch }
+import touchtargets { Offset, Rect, Screen, Target, Touch }
 import /src/scenes { without_hosts }
-
-const phone = Rect(0, 0, 400, 800)
-
-fn box(
-  left: Int,
-  top: Int,
-  width: Int,
-  height: Int,
-  kind: Kind = :ordinary,
-  host: Int? = none,
-) -> Target {
-  Target { boxes: [Rect(left, top, width, height)], kind, host }
-}
-
-fn hit_on(target: Size, x: Int, y: Int) -> Outcome { :hit(Hit { target, point: Point(x, y) }) }
-
-fn contenders(outcome: Outcome) -> List<Size> {
-  if outcome is :magnify(magnifier) { magnifier.contenders } else { [] }
-}
+import ./helpers { box, contenders, hit_on, phone }
 
 const up = 0
 const down = 1
