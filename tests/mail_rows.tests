@@ -1,8 +1,9 @@
 // A simulated person with a shaky finger works a list of mail, with hosts named and without. Each
 // row has a star and a bin. README.md gives these figures, so change it along with them.
 import random
-import touchtargets { Rect, Screen, Target, Touch }
+import touchtargets { Rect, Screen, Target }
 import ./helpers { phone }
+import ./people { Person, percent }
 
 const taps = 2000
 const rows = 10
@@ -25,20 +26,13 @@ fn inbox(has_hosts: Bool) -> List<Target> {
   targets
 }
 
-// The person aims at the middle of the box, with a shake of 8 units and no habit.
-fn tap_at(edit rng: random.Rng, box: Rect, is_stylus: Bool) -> Touch {
-  x = F64(box.left + box.right - 1) / 2.0 + 8.0 * rng.normal()
-  y = F64(box.top + box.bottom - 1) / 2.0 + 8.0 * rng.normal()
-  radius = if is_stylus { 1 } else { rng.between(10, 22) }
-  Touch(x.round().to_int_clamped(0, 399), y.round().to_int_clamped(0, 799), radius)
-}
-
 // To open a row, they pick any spot along it that's left of the star.
 fn spot_for(edit rng: random.Rng, control: Control, box: Rect) -> Rect {
   if control is :row { Rect(rng.below(322), box.top, 1, 52) } else { box }
 }
 
-fn use_inbox(control: Control, has_hosts: Bool, is_stylus: Bool = false) -> Tally {
+fn use_inbox(control: Control, has_hosts: Bool, has_stylus: Bool = false) -> Tally {
+  person = Person { shake: 8.0, has_stylus }
   targets = inbox(has_hosts)
   screen = Screen(phone, targets)
 
@@ -47,14 +41,14 @@ fn use_inbox(control: Control, has_hosts: Bool, is_stylus: Bool = false) -> Tall
   for _ in 0..taps {
     meant = 3 * rng.below(rows) + Int(control)
     spot = spot_for(edit rng, control, targets[meant].boxes[0])
-    hit = match screen.resolve(tap_at(edit rng, spot, is_stylus)) {
+    hit = match screen.resolve(person.tap_at(edit rng, spot)) {
       :hit(hit) => hit
       :miss => continue
       :magnify(magnifier) => {
         tally.magnified += 1
         image = magnifier.to_view(spot)
         if image.is_empty() { continue }
-        screen.retry(magnifier, tap_at(edit retry_rng, image, is_stylus)) else continue
+        screen.retry(magnifier, person.tap_at(edit retry_rng, image)) else continue
       }
     }
 
@@ -65,13 +59,11 @@ fn use_inbox(control: Control, has_hosts: Bool, is_stylus: Bool = false) -> Tall
   tally
 }
 
-fn percent(count: Int) -> Int { (100 * count + taps / 2) / taps }
-
 // Returns how often the person gets the control, and how often they see a magnifier on the way.
 fn percentages(control: Control, has_hosts: Bool) -> (Int, Int) {
   tally = use_inbox(control, has_hosts)
   expect tally.wrongly_deleted == 0
-  (percent(tally.right), percent(tally.magnified))
+  (percent(tally.right, taps), percent(tally.magnified, taps))
 }
 
 test percentages {
@@ -84,6 +76,6 @@ test percentages {
 }
 
 test "a stylus gains little, since it's nearly always wholly on one target" {
-  expect percent(use_inbox(:star, has_hosts: false, is_stylus: true).right) == 46
-  expect percent(use_inbox(:star, has_hosts: true, is_stylus: true).right) == 54
+  expect percent(use_inbox(:star, has_hosts: false, has_stylus: true).right, taps) == 46
+  expect percent(use_inbox(:star, has_hosts: true, has_stylus: true).right, taps) == 54
 }

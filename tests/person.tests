@@ -3,17 +3,12 @@
 import random
 import touchtargets { Habit, Offset, Rect, Screen, Target, Touch }
 import ./helpers { phone }
+import ./people { Person }
 
 const taps = 2000
+const person = Person { shake: 5.0, offset: Offset { x: 3, y: 6 } }
 
 data Tally { right: Int = 0, magnified: Int = 0, plain_right: Int = 0 }
-
-// The person lands 3 to the right and 6 low, give or take 5.
-fn tap_at(edit rng: random.Rng, box: Rect) -> Touch {
-  x = F64(box.left + box.right - 1) / 2.0 + 3.0 + 5.0 * rng.normal()
-  y = F64(box.top + box.bottom - 1) / 2.0 + 6.0 + 5.0 * rng.normal()
-  Touch(x.round().to_int_clamped(0, 399), y.round().to_int_clamped(0, 799), rng.between(10, 22))
-}
 
 // The habit learns from whatever was chosen, right or wrong, as in an app with no undo.
 fn use_screen(boxes: [Rect]) -> (Tally, Offset) {
@@ -21,7 +16,7 @@ fn use_screen(boxes: [Rect]) -> (Tally, Offset) {
   var rng = random.new(1), habit = Habit(), tally = Tally {}
   for _ in 0..taps {
     meant = rng.below(boxes.size)
-    touch = tap_at(edit rng, boxes[meant])
+    touch = person.tap_at(edit rng, boxes[meant])
     tally.plain_right += Int(boxes[meant].has(touch.center))
     hit = match screen.resolve(touch, habit.offset()) {
       :hit(hit) => hit
@@ -30,7 +25,7 @@ fn use_screen(boxes: [Rect]) -> (Tally, Offset) {
         tally.magnified += 1
         image = magnifier.to_view(boxes[meant])
         if image.is_empty() { continue }
-        screen.retry(magnifier, tap_at(edit rng, image), habit.offset()) else continue
+        screen.retry(magnifier, person.tap_at(edit rng, image), habit.offset()) else continue
       }
     }
 
