@@ -187,30 +187,37 @@ test "a palm misses if the guests are too far apart to magnify" {
 }
 
 // These are rules 7 to 9 in NOTES.md, and that only a first try looks at hosts.
-test "on varied screens, naming hosts does no harm" {
-  var rng = random.new(1), changed = 0, middles = 0
+test "on varied screens, naming hosts does no harm, with any recent target or none" {
+  var rng = random.new(each(1, 2)), changed = 0, middles = 0, settled = 0
   for _ in 0..2000 {
     (targets, min_size) = (nested_targets(edit rng), rng.between(0, 24))
     named = Screen(small_screen, targets, min_size)
     plain = Screen(small_screen, without_hosts(targets), min_size)
+    var recents: List<Int?> = [none]
+    for index in 0..targets.size { recents.push(index) }
     for _ in 0..10 {
       touch = Touch(rng.between(3, 20), rng.between(3, 20), rng.between(0, 8))
       offset = Offset { x: rng.between(-3, 3), y: rng.between(-3, 3) }
-      (outcome, before) = (named.resolve(touch, offset), plain.resolve(touch, offset))
-      changed += Int(outcome != before)
-      if outcome is :hit(hit) and targets[hit.target].kind is :destructive {
-        expect outcome == before
-      }
-
       aim = Point(touch.center.x - offset.x, touch.center.y - offset.y)
-      if before is :hit(hit) and is_on_middle(aim, plain.exposed_parts(hit.target), min_size) {
-        middles += 1
-        expect outcome == before
+      (with_hosts, usual) = (named.resolve(touch, offset), plain.resolve(touch, offset))
+      is_middle_hit =
+        usual is :hit(hit) and is_on_middle(aim, plain.exposed_parts(hit.target), min_size)
+      changed += Int(with_hosts != usual)
+      middles += Int(is_middle_hit)
+
+      for recent in recents {
+        outcome = named.resolve(touch, offset, recent)
+        plain_outcome = plain.resolve(touch, offset, recent)
+        settled += Int(plain_outcome != usual)
+        if outcome is :hit(hit) and targets[hit.target].kind is :destructive {
+          expect outcome == plain_outcome
+        }
+
+        if is_middle_hit { expect outcome == usual }
+        if not touches_a_guest(touch, named, targets) { expect outcome == plain_outcome }
       }
 
-      if not touches_a_guest(touch, named, targets) { expect outcome == before }
-
-      :magnify(magnifier) = outcome else continue
+      :magnify(magnifier) = with_hosts else continue
       expect named.retry(magnifier, touch, offset) == plain.retry(magnifier, touch, offset)
       var habit = Habit(), plain_habit = Habit()
       target = magnifier.contenders[0]
@@ -221,38 +228,7 @@ test "on varied screens, naming hosts does no harm" {
     }
   }
 
-  expect changed > 1000 and middles > 1000
-}
-
-test "nor does it if the same recent target is passed with them and without" {
-  var rng = random.new(2), settled = 0
-  for _ in 0..2000 {
-    (targets, min_size) = (nested_targets(edit rng), rng.between(0, 24))
-    named = Screen(small_screen, targets, min_size)
-    plain = Screen(small_screen, without_hosts(targets), min_size)
-    for _ in 0..10 {
-      touch = Touch(rng.between(3, 20), rng.between(3, 20), rng.between(0, 8))
-      offset = Offset { x: rng.between(-3, 3), y: rng.between(-3, 3) }
-      aim = Point(touch.center.x - offset.x, touch.center.y - offset.y)
-      usual = plain.resolve(touch, offset)
-      for recent in 0..targets.size {
-        (outcome, before) =
-          (named.resolve(touch, offset, recent), plain.resolve(touch, offset, recent))
-        settled += Int(before != usual)
-        if outcome is :hit(hit) and targets[hit.target].kind is :destructive {
-          expect outcome == before
-        }
-
-        if usual is :hit(hit) and is_on_middle(aim, plain.exposed_parts(hit.target), min_size) {
-          expect outcome == usual
-        }
-
-        if not touches_a_guest(touch, named, targets) { expect outcome == before }
-      }
-    }
-  }
-
-  expect settled > 1000
+  expect changed > 1000 and middles > 1000 and settled > 1000
 }
 
 fn is_on_middle(aim: Point, parts: [Rect], min_size: Int) -> Bool {
