@@ -51,7 +51,7 @@ test "a touch that hangs off the screen is still wholly on a target, wherever th
     and hit.target == 0
 }
 
-test "so is one that hangs off a magnifier's view" {
+test "a second try that hangs off the view is still wholly on a target" {
   screen = card_and_button()
   :magnify(magnifier) = screen.resolve(Touch(21, 0, 20)) else panic("the touch is on both")
   view = magnifier.view

@@ -1,3 +1,5 @@
+// These test `choose`, which is what the scores say. A first try has further rules, so it asks
+// about some destructive targets that are sure here (see tests/destructive.tests).
 import ./scenes { Place, Sketch, Span, painted, points_of, small_screen, targets_of }
 import ./target { Target }
 import /tests/helpers { box, phone }
@@ -62,13 +64,13 @@ test "a destructive target needs more than a graze or an offset" {
   expect choice(targets, Touch(85, 125, 10), Offset { x: -30 }).contenders() == [0]
 }
 
-test "a graze is less than a quarter of the pressure" {
+test "by the scores alone, a destructive target is in doubt below a quarter of the pressure" {
   targets = [box(150, 0, 250, 400, :destructive)]
   expect choice(targets, Touch(121, 200, 100)) == sure(0, 150, 200)  // It gets 25.7%.
   expect choice(targets, Touch(120, 200, 100)).contenders() == [0]   // It gets 24.96%.
 }
 
-test "exactly a quarter is a press, of a destructive target or from a panel" {
+test "by the scores alone, a destructive target is sure at exactly a quarter, even from a panel" {
   strip = box(103, 0, 2, 400, :destructive)
   targets = [strip, box(0, 0, each(0, 103), 400, :inert)]
   expect choice(targets, Touch(100, 200, 4)) == sure(0, 103, 200)
@@ -78,7 +80,7 @@ test "a small target is chosen from its margin, with no contact" {
   expect choice([box(100, 100, 10, 10)], Touch(85, 105, 3)) == sure(0, 100, 105)
 }
 
-test "it's the aim that has to be in a margin" {
+test "a margin goes by the aim, and not by the finger's center" {
   targets = [box(100, 100, 10, 10)]
   expect choice(targets, Touch(70, 105, 3), Offset { x: -15 }) == sure(0, 100, 105)
   expect choice(targets, Touch(85, 105, 3), Offset { x: 15 }) == :nothing
@@ -117,7 +119,7 @@ test "the target under the aim joins a destructive leader's rivals, once and in 
   expect choice(links, Touch(50, 117, 20)).contenders() == [1, 0]
 }
 
-test "it doesn't join an ordinary leader, even one with a destructive rival" {
+test "the target under the aim doesn't join an ordinary leader, even one with a destructive rival" {
   targets = [box(100, 100, 200, 200), box(104, 104, 250, 250)]
   expect choice(targets, Touch(102, 200, 20)) == sure(1, 104, 200)
   expect choice(targets + [box(0, 0, 99, 400, :destructive)], Touch(102, 200, 20)).contenders()

@@ -19,7 +19,7 @@ test "a small target grows evenly to at least the minimum size" {
   expect margin([icon], each(0, 10)).1 == 0
 }
 
-test "only the short side grows" {
+test "only a target's short side grows" {
   expect margin([Target { boxes: [Rect(10, 45, 80, 10)] }]) == (Rect(10, 35, 80, 30), 1600)
 }
 

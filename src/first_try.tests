@@ -49,24 +49,24 @@ fn model(
   min_size: Length,
 ) -> (Rule, Choice) {
   plain = Layout(small_screen, without_hosts(targets))
-  today = choose(plain, touch, offset, min_size)
+  by_scores = choose(plain, touch, offset, min_size)
   contact = points_of(small_screen)
     .filter(point => point.squared_distance(touch.center) <= touch.radius.pow(2))
     .map(point => canvas.get(point) else -1)
   aim = aimed(touch, offset, small_screen)
   if not small_screen.has(touch.center)
       or contact.all(i => i == contact[0] and i >= 0 and targets[i].kind != :inert) {
-    return (:as_if_unnamed, today)
+    return (:as_if_unnamed, by_scores)
   }
 
   all = candidates(plain, touch, aim, min_size)
-  if today is :sure(hit)
+  if by_scores is :sure(hit)
       and targets[hit.target].kind is :destructive
       and canvas.get(aim.center) != hit.target {
     return (:asks_first, :unsure([all.sorted_by(each => -each.score)[0]]))
   }
 
-  under_aim = canvas.get(aim.center) else return (:as_if_unnamed, today)
+  under_aim = canvas.get(aim.center) else return (:as_if_unnamed, by_scores)
   var changed = without_hosts(targets)
   changed[under_aim].kind = :inert
   if_inert = Layout(small_screen, changed)
@@ -90,7 +90,7 @@ fn model(
     return (:hosts_stand_aside, decide(competing, plain, aim.center))
   }
 
-  (if is_near_miss { :keeps_middle } else { :as_if_unnamed }, today)
+  (if is_near_miss { :keeps_middle } else { :as_if_unnamed }, by_scores)
 }
 
 test "a first try agrees with a model of its own rules" {

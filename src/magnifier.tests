@@ -13,7 +13,7 @@ test "a magnifier is centered on its contenders, and makes them large enough for
   }
 }
 
-test "in a corner, it slides onto the screen" {
+test "in a corner, a magnifier slides onto the screen" {
   magnifier = magnify([contender(0, 399, 0)], phone, 20, 44) else panic("there's room")
   expect magnifier.region == Rect(311, 0, 89, 89) and magnifier.view == Rect(133, 0, 267, 267)
 }

@@ -9,7 +9,7 @@ test "exactly a quarter of the pressure reaches a button from a panel" {
   expect screen.resolve(Touch(100, 99, 18)) == :miss
 }
 
-test "it does in a finer unit too, where one unit less is still a graze" {
+test "in a fine unit, exactly a quarter of the pressure reaches a button, and less doesn't" {
   k = each(3, 1001, 54_321, 1_234_567)
   screen = Screen(Rect(0, 0, 400 * k, 800 * k), [
     box(104 * k, 101 * k, 20 * k, 20 * k),
@@ -37,7 +37,7 @@ fn asked_about(first: Rect, second: Rect, radius: Int) -> List<Size> {
 }
 
 // Each scores 2/5, with a different coverage and from a different distance.
-test "the earlier target leads a tie between unlike shapes too" {
+test "the earlier target leads a tie between unlike shapes" {
   (narrow, wide) = (Rect(180, 0, 15, 800), Rect(202, 0, 45, 800))
   expect asked_about(narrow, wide, 22) == [0, 1] and asked_about(wide, narrow, 22) == [0, 1]
 }

@@ -29,23 +29,23 @@ test "a bin wins at once if the aim is on it, or if the finger is wholly on it" 
   expect lone_bin().resolve(Touch(308, 112, 3), Offset { y: -10 }) == hit_on(0, 308, 115)
 }
 
-test "a palm that's aimed on it still chooses it, as README.md warns" {
+test "a palm that's aimed on a bin chooses it, as README.md warns" {
   expect lone_bin().resolve(Touch(308, 108, 200)) == hit_on(0, 308, 108)
 }
 
-test "a second try, or an ordinary target, needs no such aim" {
+test "the aim needn't be on a bin in a second try, or on an ordinary target in a first" {
   :magnify(magnifier) = lone_bin().resolve(Touch(308, 135, 20)) else panic("it's a graze")
   expect lone_bin().retry(magnifier, Touch(265, 136, 20))
     == Hit { target: 0, point: Point(308, 115) }
   expect lone_bin(:ordinary).resolve(Touch(308, 116, 20)) == hit_on(0, 308, 115)
 }
 
-test "the aim may be on any of its boxes, even one that doesn't score best" {
+test "the aim may be on any box of a destructive target, even one that doesn't score best" {
   delete = Target { boxes: [Rect(100, 100, 200, 200), Rect(95, 195, 4, 10)], kind: :destructive }
   expect Screen(phone, [delete]).resolve(Touch(100, 200, 20)) == hit_on(0, 98, 200)
 }
 
-test "a palm between two of its boxes asks too, however far apart they are" {
+test "a palm between two boxes of a destructive target asks, however far apart they are" {
   delete = Target { boxes: [Rect(40, 400, 20, 20), Rect(340, 400, 20, 20)], kind: :destructive }
   expect contenders(Screen(phone, [delete]).resolve(Touch(200, 410, 400))) == [0]
 }
@@ -60,24 +60,24 @@ fn links_over_delete() -> (Screen, Magnifier) {
   (screen, magnifier)
 }
 
-test "a second try that's beside one that wasn't asked about misses, wherever the aim is" {
+test "a second try beside a Delete that wasn't asked about misses, wherever the aim is" {
   (screen, magnifier) = links_over_delete()
   (y, slip) = each((518, 0), (531, 0), (526, -7))
   expect screen.retry(magnifier, Touch(200, y, 20), Offset { y: slip }) is none
 }
 
-test "a second try that's centered on it chooses it, as it does a link" {
+test "a second try chooses the link that it's centered on, or a Delete that wasn't asked about" {
   (screen, magnifier) = links_over_delete()
   expect screen.retry(magnifier, Touch(200, 532, 20)) == Hit { target: 2, point: Point(200, 444) }
   expect screen.retry(magnifier, Touch(200, 427, 20)) == Hit { target: 1, point: Point(200, 409) }
 }
 
-test "the offset doesn't matter if the finger is centered on it" {
+test "a second try that's centered on a Delete that wasn't asked about gets it despite an offset" {
   (screen, magnifier) = links_over_delete()
   expect screen.retry(magnifier, Touch(200, 532, 20), Offset { y: 6 })?.target == 2
 }
 
-test "the next best target doesn't take its place, and an ordinary strip needs no such care" {
+test "a second try beside a strip gets it if it's ordinary, and nothing at all if it's destructive" {
   (_, magnifier) = links_over_delete()
   others = [box(0, 382, 400, 18), box(205, 400, 195, 44)]
   touch = Touch(200, 526, 20)
@@ -87,7 +87,7 @@ test "the next best target doesn't take its place, and an ordinary strip needs n
     is none
 }
 
-test "a second try needn't be centered on one that was asked about" {
+test "a second try needn't be centered on a bin that was asked about" {
   bin = box(300, 100, 16, 16, :destructive)
   screen = Screen(phone, [bin])
   :magnify(magnifier) = screen.resolve(Touch(308, 122, 6)) else panic("it's in the margin")
@@ -95,12 +95,12 @@ test "a second try needn't be centered on one that was asked about" {
   expect screen.retry(magnifier, Touch(265, 139, 20)) == Hit { target: 0, point: Point(308, 115) }
 }
 
-test "one point of contact is enough if the offset puts the aim on it" {
+test "one point of contact is enough if the offset puts the aim on a destructive target" {
   screen = Screen(phone, [box(0, 0, 400, 100, :destructive), box(0, 100, 400, 100)])
   expect screen.resolve(Touch(200, 104, 5), Offset { y: 9 }) is :hit(hit) and hit.target == 0
 }
 
-test "it wins at once if the offset puts the aim on it, or if the finger is wholly on it" {
+test "a Delete wins at once if the offset puts the aim on it, or if the finger is wholly on it" {
   screen = Screen(phone, [box(0, 0, 400, 100, :destructive), box(0, 100, 400, 100)])
   expect screen.resolve(Touch(200, 103, 15), Offset { y: 6 }) == hit_on(0, 200, 97)
   expect screen.resolve(Touch(200, 90, 5), Offset { y: -15 }) == hit_on(0, 200, 99)
@@ -111,24 +111,24 @@ fn card_under_delete(kind: Kind) -> Screen {
   Screen(phone, [box(100, 100, 200, 200, kind), box(104, 104, 250, 250, :destructive)])
 }
 
-test "an aim on the rim of a card that it covers is a close call" {
+test "an aim on the rim of a card that a Delete covers is a close call" {
   screen = card_under_delete(each(:ordinary, :destructive))
   (x, slip) = each((102, 0), (110, 8))
   expect screen.resolve(Touch(x, 200, 20), Offset { x: slip }) is :magnify(magnifier)
     and magnifier.contenders == [1, 0]
 }
 
-test "it still wins if the aim is on it, and is asked about alone if the rim is inert" {
+test "a Delete over a card wins if the aim is on it, and is asked about alone from an inert rim" {
   expect card_under_delete(:ordinary).resolve(Touch(110, 200, 20)) == hit_on(1, 110, 200)
   expect contenders(card_under_delete(:inert).resolve(Touch(102, 200, 20))) == [1]
 }
 
-test "a strip that's as thin as that rim beats it" {
+test "an aim on a card that shows only a thin strip beside a Delete gets the card" {
   screen = Screen(phone, [box(100, 100, 200, 200), box(104, 100, 250, 250, :destructive)])
   expect screen.resolve(Touch(102, 200, 20)) == hit_on(0, 102, 200)
 }
 
-test "an aim just inside a button that overlaps it is a close call, and either can then win" {
+test "an aim just inside a button that overlaps a Delete is a close call, and either can then win" {
   screen = Screen(phone, [box(139, 305, 90, 24, :destructive), box(123, 311, 150, 44)])
   :magnify(magnifier) = screen.resolve(Touch(178, 311, 15)) else panic("the aim is on the button")
   expect magnifier.contenders == [0, 1]
@@ -139,7 +139,7 @@ test "an aim just inside a button that overlaps it is a close call, and either c
     == Hit { target, point: Point(178, y) }
 }
 
-test "a second try that's aimed at another target misses, even if this one was asked about" {
+test "a second try that's aimed at another target misses a Delete, even one that was asked about" {
   button = box(0, 102, 400, 100)
   screen = Screen(phone, [box(0, 100, 400, 2, :destructive), button])
   :magnify(magnifier) = screen.resolve(Touch(200, 66, 40)) else panic("it's a graze")
@@ -151,7 +151,7 @@ test "a second try that's aimed at another target misses, even if this one was a
   expect screen.retry(magnifier, Touch(200, edge - 1, 40), Offset { y: -1 }) is none
 }
 
-test "a palm misses if the aim is too far from it for a magnifier to show both" {
+test "a palm misses if the aim is too far from a Delete for a magnifier to show both" {
   panel = box(4, 4, 396, 796, :inert)
   delete = box(300, 400, 20, 20, :destructive)
   palm = Touch(2, 400, 1000)

@@ -114,7 +114,7 @@ test "grazes, ties and rivals agree with exact arithmetic" {
 }
 
 // Unlike shapes seldom meet on a line by chance, so this looks for the pairs that do.
-test "so does each pair of strips that ties, or has scores of 7 to 10" {
+test "each pair of strips that ties, or has scores of 7 to 10, agrees with exact arithmetic" {
   row = Rect(-50, 0, 100, 1)
   var seen = Map<Line, Int>(), ignored = Map<Line, Int>()
   for radius in 0..=15 {

@@ -26,13 +26,13 @@ test "a finger on the edge of a star gets it, with no magnifier for the row" {
   expect contenders(unnamed(mail()).resolve(Touch(322, 118, 20))) == [row, star]
 }
 
-test "a destructive guest gets no such help" {
+test "a row doesn't stand aside for a finger on the edge of its bin" {
   screen = Screen(phone, mail())
   expect contenders(screen.resolve(Touch(354, 126, 15))) == [bin, row]
   expect screen.resolve(Touch(362, 126, 15)) == hit_on(bin, 362, 126)
 }
 
-test "nor does a guest that only the offset puts the aim on" {
+test "a row doesn't stand aside for a star that's aimed at but isn't touched" {
   screen = Screen(phone, mail())
   expect screen.resolve(Touch(322, 153, 20), Offset { y: 35 }) == hit_on(star, 322, 118)
   expect contenders(screen.resolve(Touch(322, 154, 20), Offset { y: 36 })) == [row, star]
@@ -78,12 +78,12 @@ test "a row gives way to a near miss of its star, even one that overlaps the nex
   expect unnamed(mail()).resolve(touch) == hit_on(row, touch.center.x, touch.center.y)
 }
 
-test "it doesn't if the finger is wholly on the row, or the aim is outside the star's margin" {
+test "a row doesn't give way if the finger is wholly on it, or the aim is outside a star's margin" {
   (x, radius) = each((312, 9), (307, 20), (321, 0))
   expect Screen(phone, mail()).resolve(Touch(x, 126, radius)) == hit_on(row, x, 126)
 }
 
-test "it's the aim that has to be in the margin, and the finger that has to touch" {
+test "for a row to give way, the aim has to be in a star's margin, and the finger has to touch it" {
   screen = Screen(phone, mail())
   expect screen.resolve(Touch(330, 148, 15), Offset { y: 8 }) == hit_on(star, 330, 133)
   expect screen.resolve(Touch(330, 150, 15), Offset { y: 10 }) == hit_on(row, 330, 140)
@@ -123,7 +123,7 @@ test "a chip keeps its middle" {
   expect screen.resolve(Touch(138, 301, 15)) == hit_on(1, 138, 307)
 }
 
-test "it keeps a quarter of min_size, rounded down" {
+test "a chip keeps a quarter of min_size around its middle, rounded down" {
   (min_size, last) = each((43, 137), (47, 138), (48, 139))
   screen = Screen(phone, chip_with_cross(), min_size)
   expect screen.resolve(Touch(last, 303, 15)) == hit_on(0, last, 303)
@@ -150,7 +150,7 @@ test "a card gives way to a chip, and both do to the chip's cross" {
   expect contenders(screen.resolve(Touch(120, 433, 15))) == [1, 2, 0]
 }
 
-test "a destructive row gives way too" {
+test "a row gives way even if it's destructive" {
   targets = [box(0, 100, 400, 52, each(:ordinary, :destructive)), mail()[star]]
   expect Screen(phone, targets).resolve(Touch(312, 126, 15)) == hit_on(star, 322, 126)
 }

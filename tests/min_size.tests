@@ -23,7 +23,7 @@ test "a first try enlarges a target to min_size" {
   expect screen.resolve(Touch(100 - margin, 110 + margin, 0)) == :miss
 }
 
-test "the default is 44" {
+test "the default min_size is 44" {
   expect Screen(display, [box(100, 100, 43, 43)]).resolve(Touch(99, 99, 0)) is :hit(_)
   expect Screen(display, [box(100, 100, 44, 44)]).resolve(Touch(99, 99, 0)) == :miss
 }

@@ -36,14 +36,14 @@ fn use_screen(boxes: [Rect]) -> (Tally, Offset) {
   (tally, habit.offset())
 }
 
-test "links with no space between them" {
+test "a shaky finger gets the right link over 95% of the time, with no space between links" {
   (tally, offset) = use_screen(List.filled_by(20, i => Rect(40, 100 + 18 * i, 200, 18)))
   expect tally.plain_right < taps * 75 / 100 and tally.right > taps * 95 / 100
   expect tally.magnified < taps * 10 / 100
   expect offset.x == 0 and 5 <= offset.y <= 7
 }
 
-test "a grid of small icons" {
+test "a shaky finger gets the right icon over 98% of the time, on a grid of small ones" {
   (tally, offset) =
     use_screen(List.filled_by(36, i => Rect(60 + 24 * (i % 6), 100 + 24 * (i / 6), 14, 14)))
   expect tally.plain_right < taps * 50 / 100 and tally.right > taps * 98 / 100
@@ -51,7 +51,7 @@ test "a grid of small icons" {
   expect 2 <= offset.x <= 4 and 5 <= offset.y <= 7
 }
 
-test "buttons that are large enough already" {
+test "a shaky finger always gets a large button, with no magnifier, and teaches no offset" {
   (tally, offset) =
     use_screen(List.filled_by(16, i => Rect(60 + 48 * (i % 4), 100 + 48 * (i / 4), 48, 48)))
   expect tally == Tally { right: taps, plain_right: taps } and offset == Offset {}

@@ -24,7 +24,7 @@ test "a recent target that isn't a contender, or isn't in the list, changes noth
   expect arrows().resolve(touch, recent: recent) == arrows().resolve(touch)
 }
 
-test "a hit or a miss stays as it is" {
+test "a recent target doesn't change a hit or a miss" {
   expect arrows().resolve(Touch(112, 315, 15), recent: up) == hit_on(down, 112, 315)
   expect arrows().resolve(Touch(112, 500, 15), recent: up) == :miss
 }
@@ -34,13 +34,13 @@ test "the point is the recent target's closest to the aim" {
   expect arrows().resolve(Touch(112, 320, 15), Offset { y: 6 }, up) == hit_on(up, 112, 313)
 }
 
-test "a wrapped link's point is on the line that scored best" {
+test "a recent wrapped link's point is on the line that scored best" {
   wrapped = Target { boxes: [Rect(300, 100, 70, 18), Rect(20, 120, 60, 18)] }
   screen = Screen(phone, [wrapped, box(20, 138, 60, 18)])
   expect screen.resolve(Touch(50, 138, 15), recent: 0) == hit_on(0, 50, 137)
 }
 
-test "so is the point of a target that's listed only because the aim is on another of its boxes" {
+test "a recent target's point is in its best box, even if it's listed for an aim on another" {
   card = Target { boxes: [Rect(100, 100, 200, 200), Rect(85, 195, 10, 10)] }
   screen = Screen(phone, [card, box(101, 101, 250, 250, :destructive)])
   expect contenders(screen.resolve(Touch(100, 200, 20))) == [1, 0]
@@ -80,7 +80,7 @@ test "a tap below an icon asks as usual if the bin beside it is recent" {
   expect screen.resolve(Touch(332, 108, 20), recent: each(icon, bin)) == hit_on(bin, 332, 108)
 }
 
-test "so does a tap on the edge of a recent destructive target" {
+test "a tap on the edge of a recent destructive target asks as usual" {
   screen = Screen(phone, [box(100, 300, 24, 14), box(100, 314, 24, 14, :destructive)])
   touch = Touch(112, 314, 15)
   expect contenders(screen.resolve(touch)) == [down, up]
@@ -95,7 +95,7 @@ test "a recent destructive target doesn't win by a graze, its margin or the offs
   expect still_asks([bin], Touch(308, 122, 6), 0, Offset { y: 14 })
 }
 
-test "nor does it win a close call, whichever target the aim is on" {
+test "a recent destructive target doesn't win a close call, whichever target the aim is on" {
   targets = [
     box(100, 300, 24, 14, :destructive),
     box(100, 314, 24, 14, each(:ordinary, :destructive)),
@@ -109,7 +109,7 @@ test "a near miss of a recent bin on a row still asks" {
   expect still_asks(targets, Touch(372, 126, 15), 1)
 }
 
-test "so does a recent destructive row that gave way, whoever would win with no hosts named" {
+test "a recent destructive row that gave way still asks, whoever would win with no hosts named" {
   row = box(0, 100, 400, 52, :destructive)
   small = [row, box(322, 118, 16, 16, host: 0), box(354, 118, 16, 16, host: 0)]
   expect still_asks(small, Touch(345, 126, 15), 0)
@@ -135,7 +135,7 @@ test "a recent host doesn't take a hit from its guest, even at its own middle" {
   expect Screen(phone, targets).resolve(touch, recent: each(none, 1)) == hit_on(2, 192, 192)
 }
 
-test "nor does it away from its middle, and nor does a target that isn't a host" {
+test "a recent chip doesn't take an icon's hit away from its middle, or if it isn't its host" {
   (icon_host, min_size) = each((some(1), 39), (none, 44))
   (targets, touch) = (rim_on_card(icon_host), Touch(191, 191, 20))
   expect Screen(phone, without_hosts(targets), min_size).resolve(touch, recent: 1)
