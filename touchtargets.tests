@@ -1,4 +1,4 @@
-import /tests/helpers { phone }
+import /tests/helpers { box, phone }
 
 fn links() -> List<Target> {
   List.filled_by(3, i => Target { boxes: [Rect(0, 100 + 18 * i, 200, 18)] })
@@ -132,6 +132,19 @@ test "a learned habit settles a touch that was in doubt" {
   expect screen.resolve(low_touch, habit.offset()) is :magnify(_)
   for _ in 0..10 { screen.learn(edit habit, low_touch, 0) }
   expect screen.resolve(low_touch, habit.offset()) == :hit(Hit { target: 0, point: Point(50, 111) })
+}
+
+test "a stray touch moves a restored habit further than the one that was saved" {
+  screen = Screen(phone, [box(100, 300, 21, 21)])
+  var habit = Habit()
+  for _ in 0..200 { screen.learn(edit habit, Touch(110, 310, 20), 0) }
+  expect habit.offset() == Offset {}
+
+  var restored = Habit(habit.offset())
+  stray = Touch(110, 282, 20)
+  screen.learn(edit habit, stray, 0)
+  screen.learn(edit restored, stray, 0)
+  expect habit.offset() == Offset { y: -1 } and restored.offset() == Offset { y: -7 }
 }
 
 // The person lands just where they aim, first on another target and then on one of the links.

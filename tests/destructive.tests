@@ -158,3 +158,29 @@ test "a palm misses if the aim is too far from a Delete for a magnifier to show 
   expect contenders(Screen(phone, [panel, delete]).resolve(palm)) == [1]
   expect Screen(phone, [box(0, 0, 400, 800), panel, delete]).resolve(palm) == :miss
 }
+
+test "a double tap can get a bin that the magnifier didn't ask about" {
+  bin = box(354, 18, 16, 16, :destructive)
+  screen = Screen(phone, [box(0, 0, 400, 52), box(0, 52, 400, 52), bin])
+  touch = Touch(338, 52, 15)
+  :magnify(magnifier) = screen.resolve(touch) else panic("it's between the rows")
+  expect magnifier.contenders == [1, 0] and magnifier.to_view(bin.boxes[0]).has(touch.center)
+  expect screen.retry(magnifier, touch) == Hit { target: 2, point: Point(362, 24) }
+}
+
+test "a double tap on a toolbar misses the row behind it, which a second try can still get" {
+  screen = Screen(phone, [box(0, 17, 400, 44, :destructive), box(0, 0, 400, 60, :inert)])
+  touch = Touch(200, 45, 20)
+  :magnify(magnifier) = screen.resolve(touch) else panic("the aim isn't on the row")
+  expect screen.retry(magnifier, touch) is none
+  expect screen.retry(magnifier, Touch(200, 355, 20)) == Hit { target: 0, point: Point(201, 60) }
+}
+
+test "a touch beside a bin misses if the screen is too thin to magnify" {
+  thin = Screen(Rect(0, 0, 400, 1), [box(100, 0, 16, 1, :destructive)])
+  expect thin.resolve(Touch(115, 0, 20)) == hit_on(0, 115, 0)
+  expect thin.resolve(Touch(116, 0, 20)) == :miss
+
+  thicker = Screen(Rect(0, 0, 400, 2), [box(100, 0, 16, 2, :destructive)])
+  expect contenders(thicker.resolve(Touch(116, 0, 20))) == [0]
+}

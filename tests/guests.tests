@@ -1,6 +1,6 @@
 // Small controls that name the row, chip or card that they sit on.
 import random
-import touchtargets { Habit, Offset, Point, Rect, Screen, Target, Touch }
+import touchtargets { Habit, Offset, Outcome, Point, Rect, Screen, Target, Touch }
 import /src/geometry { bounding_box }
 import /src/hosts { host_of }
 import /src/scenes { nested_targets, points_of, small_screen, without_hosts }
@@ -184,6 +184,19 @@ test "the guest that's touched has to be the one whose margin has the aim, at an
 test "a palm misses if the guests are too far apart to magnify" {
   targets = [box(0, 100, 400, 52), box(20, 118, 16, 16, host: 0), box(322, 118, 16, 16, host: 0)]
   expect Screen(phone, targets).resolve(Touch(312, 126, 5000)) == :miss
+}
+
+test "a tile that's barely larger than its button gives way even at its corner" {
+  targets = [box(100, 100, 44, 44), box(112, 112, 20, 20, host: 0)]
+  expect Screen(phone, targets).resolve(Touch(100, 100, 20)) == hit_on(1, 112, 112)
+  expect unnamed(targets).resolve(Touch(100, 100, 20)) == hit_on(0, 100, 100)
+}
+
+test "a group with no boxes links its star to the row, if it names the row" {
+  (host, expected) =
+    each<(Int?, Outcome)>((row, hit_on(2, 322, 126)), (none, hit_on(row, 312, 126)))
+  targets = [box(0, 100, 400, 52), Target { boxes: [], host }, box(322, 118, 16, 16, host: 1)]
+  expect Screen(phone, targets).resolve(Touch(312, 126, 10)) == expected
 }
 
 // These are rules 7 to 9 in NOTES.md, and that only a first try looks at hosts.

@@ -58,6 +58,15 @@ test "a recent guest wins, and so does a recent host that gave way" {
   expect screen.resolve(Touch(120, 433, 15), recent: recent) == hit_on(recent, x, 433)
 }
 
+test "a recent row takes a thumb that's centered on an icon which names no host" {
+  (row, icon) = (0, 1)
+  screen = Screen(phone, [box(0, 100, 400, 52), box(324, 120, 12, 12)])
+  thumb = Touch(331, 126, 30)
+  expect contenders(screen.resolve(thumb)) == [icon, row]
+  expect screen.resolve(thumb, recent: row) == hit_on(row, 336, 126)
+  expect screen.resolve(thumb, recent: icon) == hit_on(icon, 331, 126)
+}
+
 test "a palm that's too wide to magnify still misses" {
   screen = Screen(phone, [box(40, 400, 20, 20), box(340, 400, 20, 20)])
   expect screen.resolve(Touch(200, 410, 200), recent: each(none, 0, 1)) == :miss
