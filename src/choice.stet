@@ -7,7 +7,7 @@ import ./layout { Layout }
 import ./scoring {
   Candidate, candidates, is_behind_panel, is_corrected, is_in_reach, is_sound, is_touching,
 }
-import ./touch { Offset, Touch, aim_of, aimed, is_in_contact, overlaps_any }
+import ./touch { Offset, Touch, aim_of, is_in_contact, overlaps_any, undo_offset }
 
 // A candidate can't be told apart from the best one if it has this share of its score.
 const rival_percent = 70
@@ -66,18 +66,18 @@ pub fn choose(layout: Layout, touch: Touch, offset: Offset, min_size: Length) ->
   }
 
   claim if is_inside(touch.center, layout.bounds) and enclosing_target(layout, touch) is none {
-    spec at = aimed(touch, offset, layout.bounds)
-    identical(result, decide(candidates(layout, touch, at, min_size), layout, at.center))
+    spec at = undo_offset(touch, offset, layout.bounds)
+    identical(result, decide(candidates(layout, touch, at, min_size), layout, at))
   }
 
   if not layout.bounds.has(touch.center) { return :nothing }
-  aim = aimed(touch, offset, layout.bounds)
+  aim = undo_offset(touch, offset, layout.bounds)
   if enclosing_target(layout, touch) is some(target) {
-    point = nearest_in(layout.exposed_parts(target), aim.center) else never
+    point = nearest_in(layout.exposed_parts(target), aim) else never
     return :sure(Hit { target, point })
   }
 
-  decide(candidates(layout, touch, aim, min_size), layout, aim.center)
+  decide(candidates(layout, touch, aim, min_size), layout, aim)
 }
 
 // Lets the scores decide among these candidates.
@@ -246,7 +246,7 @@ pub spec fn respects_aim(index: Int, touch: Touch, offset: Offset, layout: Layou
 
 // Whether the aim is on an exposed part of the target, which isn't inert.
 pub spec fn is_aimed_at(touch: Touch, offset: Offset, layout: Layout, index: Int) -> Bool {
-  layout.exposes(index, aim_of(touch, offset, layout.bounds).center)
+  layout.exposes(index, aim_of(touch, offset, layout.bounds))
     and layout.targets[index].kind is not :inert
 }
 
@@ -266,7 +266,7 @@ pub spec fn is_wholly_on(touch: Touch, layout: Layout, index: Int) -> Bool {
 // Whether the target is in reach, and the point is as close to the aim as its box allows.
 pub spec fn is_fair(hit: Hit, touch: Touch, offset: Offset, layout: Layout, min_size: Int) -> Bool {
   reaches(touch, offset, layout, hit.target, min_size)
-    and is_corrected(hit.point, aim_of(touch, offset, layout.bounds).center, layout, hit.target)
+    and is_corrected(hit.point, aim_of(touch, offset, layout.bounds), layout, hit.target)
 }
 
 // Whether the touch is centered on the screen, and has the target in reach.
@@ -291,7 +291,7 @@ pub spec fn reaches_only(
 ) -> Bool {
   reaches(touch, offset, layout, index, min_size)
     and layout.targets[index].kind is :ordinary
-    and not is_behind_panel(aim_of(touch, offset, layout.bounds).center, layout, index)
+    and not is_behind_panel(aim_of(touch, offset, layout.bounds), layout, index)
     and every other in 0..layout.targets.size {
       if other != index { not reaches(touch, offset, layout, other, min_size) }
     }

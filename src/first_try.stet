@@ -11,7 +11,7 @@ import ./layout { Layout, Patch }
 import ./scoring {
   Candidate, candidate_for, candidates, is_behind_panel, is_corrected, is_sound, is_touching,
 }
-import ./touch { Offset, Touch, aim_of, aimed, overlaps_any }
+import ./touch { Offset, Touch, aim_of, overlaps_any, undo_offset }
 
 pub fn first_try(layout: Layout, touch: Touch, offset: Offset, min_size: Length) -> Choice {
   claim keeps_the_rules(result, touch, offset, layout, min_size)
@@ -57,8 +57,8 @@ pub fn plain_try(layout: Layout, touch: Touch, offset: Offset, min_size: Length)
   choice = choose(layout, touch, offset, min_size)
   :sure(winner) = choice else return choice
   if layout.targets[winner.target].kind is not :destructive { return choice }
-  aim = aimed(touch, offset, layout.bounds)
-  if layout.target_at(aim.center) == winner.target or enclosing_target(layout, touch) is not none {
+  aim = undo_offset(touch, offset, layout.bounds)
+  if layout.target_at(aim) == winner.target or enclosing_target(layout, touch) is not none {
     return choice
   }
 
@@ -92,22 +92,21 @@ fn choice_by_hosts(layout: Layout, touch: Touch, offset: Offset, min_size: Lengt
   if not layout.names_hosts or not layout.bounds.has(touch.center) { return none }
   touched = touched_guests(layout, touch)
   if touched.is_empty() or enclosing_target(layout, touch) is not none { return none }
-  aim = aimed(touch, offset, layout.bounds)
-  under_aim = try layout.target_at(aim.center)
+  aim = undo_offset(touch, offset, layout.bounds)
+  under_aim = try layout.target_at(aim)
   prove every index in 0..layout.targets.size {
-    not is_wholly_on(touch, layout, index)
-      and if layout.exposes(index, aim.center) { index == under_aim }
+    not is_wholly_on(touch, layout, index) and if layout.exposes(index, aim) { index == under_aim }
   }
 
   guests = patches_on(under_aim, touched, layout)
-  is_near_miss = guests.any(patch => would_grow_to(aim.center, layout, patch, min_size))
+  is_near_miss = guests.any(patch => would_grow_to(aim, layout, patch, min_size))
   prove every patch in guests { is_touched_guest(touch, layout, patch.owner, under_aim) }
   prove is_near_miss == any guest in 0..layout.targets.size {
     is_touched_guest(touch, layout, guest, under_aim)
-      and would_be_enlarged_to(aim.center, layout, guest, min_size)
+      and would_be_enlarged_to(aim, layout, guest, min_size)
   }
 
-  if is_near_miss and not is_at_middle(aim.center, layout, under_aim, min_size) {
+  if is_near_miss and not is_at_middle(aim, layout, under_aim, min_size) {
     prove reaches(touch, offset, layout, under_aim, min_size)
     prove every patch in guests {
       patch.owner != under_aim and reaches(touch, offset, layout, patch.owner, min_size)
@@ -120,11 +119,9 @@ fn choice_by_hosts(layout: Layout, touch: Touch, offset: Offset, min_size: Lengt
   if not touched.has(under_aim) or layout.targets[under_aim].kind is not :ordinary { return none }
   competing = all_but_hosts(candidates(layout, touch, aim, min_size), layout, under_aim)
   prove reaches(touch, offset, layout, under_aim, min_size)
-  prove any candidate in competing {
-    candidate.point == aim.center and candidate.target == under_aim
-  }
+  prove any candidate in competing { candidate.point == aim and candidate.target == under_aim }
 
-  decide(competing, layout, aim.center)
+  decide(competing, layout, aim)
 }
 
 fn all_but_hosts(all: [Candidate], layout: Layout, guest: Size) -> List<Candidate> {
@@ -223,15 +220,15 @@ fn give_way(
   guests: [Patch],
   layout: Layout,
   touch: Touch,
-  aim: Touch,
+  aim: Point,
   min_size: Length,
 ) -> Choice {
-  proved require layout.exposes(host, aim.center), layout.targets[host].kind is not :inert
+  proved require layout.exposes(host, aim), layout.targets[host].kind is not :inert
   proved require every patch in guests { layout.patches.has(patch) }
-  proved require guests.any(patch => would_grow_to(aim.center, layout, patch, min_size))
+  proved require guests.any(patch => would_grow_to(aim, layout, patch, min_size))
   claim result is not :nothing
   claim if result is :sure(hit) {
-    is_among(hit.target, hit.point, guests, aim.center, layout)
+    is_among(hit.target, hit.point, guests, aim, layout)
       and layout.targets[hit.target].kind is :ordinary
   }
 
@@ -240,9 +237,9 @@ fn give_way(
     last > 0
       and contenders[last].target == host
       and is_sound(contenders[last], layout, touch)
-      and is_corrected(contenders[last].point, aim.center, layout, host)
+      and is_corrected(contenders[last].point, aim, layout, host)
       and every at in 0..last {
-        is_among(contenders[at].target, contenders[at].point, guests, aim.center, layout)
+        is_among(contenders[at].target, contenders[at].point, guests, aim, layout)
       }
   }
 
@@ -254,7 +251,7 @@ fn give_way(
   }
 
   all = candidates(layout, touch, aim, min_size)
-  at_aim = all.first_where(each => each.target == host and each.point == aim.center) else never
+  at_aim = all.first_where(each => each.target == host and each.point == aim) else never
   :unsure(runners + [at_aim])
 }
 
@@ -264,19 +261,19 @@ fn guest_candidates(
   guests: [Patch],
   layout: Layout,
   touch: Touch,
-  aim: Touch,
+  aim: Point,
   min_size: Length,
 ) -> List<Candidate> {
-  proved require layout.exposes(host, aim.center)
+  proved require layout.exposes(host, aim)
   proved require every patch in guests { layout.patches.has(patch) }
   claim every candidate in result {
-    is_among(candidate.target, candidate.point, guests, aim.center, layout)
+    is_among(candidate.target, candidate.point, guests, aim, layout)
       and if candidate.is_pressed { is_touching(touch, layout, candidate.target) }
   }
 
   claim every patch in guests {
-    if would_grow_to(aim.center, layout, patch, min_size)
-        and not is_behind_panel(aim.center, layout, patch.owner) {
+    if would_grow_to(aim, layout, patch, min_size)
+        and not is_behind_panel(aim, layout, patch.owner) {
       not result.is_empty()
     }
   }
@@ -284,13 +281,13 @@ fn guest_candidates(
   var found = List<Candidate>()
   for at, patch in guests {
     invariant every i in 0..at {
-      if would_grow_to(aim.center, layout, guests[i], min_size)
-          and not is_behind_panel(aim.center, layout, guests[i].owner) {
+      if would_grow_to(aim, layout, guests[i], min_size)
+          and not is_behind_panel(aim, layout, guests[i].owner) {
         not found.is_empty()
       }
     }
 
-    is_enlarged = would_grow_to(aim.center, layout, patch, min_size)
+    is_enlarged = would_grow_to(aim, layout, patch, min_size)
     found.push(candidate_for(patch, is_enlarged, host, layout, touch, aim) else continue)
   }
 
@@ -331,7 +328,7 @@ pub spec fn gives_way(
   host: Int,
   min_size: Int,
 ) -> Bool {
-  aim = aim_of(touch, offset, layout.bounds).center
+  aim = aim_of(touch, offset, layout.bounds)
   is_in_doubt(touch, layout)
     and layout.exposes(host, aim)
     and not is_near_middle(aim, layout, host, min_size)
@@ -400,7 +397,7 @@ pub spec fn is_aimed_at_middle(
   min_size: Int,
 ) -> Bool {
   is_aimed_at(touch, offset, layout, index)
-    and is_near_middle(aim_of(touch, offset, layout.bounds).center, layout, index, min_size)
+    and is_near_middle(aim_of(touch, offset, layout.bounds), layout, index, min_size)
 }
 
 // Whether the point is within a quarter of the minimum size of the middle of the smallest rectangle

@@ -53,7 +53,7 @@ fn model(
   contact = points_of(small_screen)
     .filter(point => point.squared_distance(touch.center) <= touch.radius.pow(2))
     .map(point => canvas.get(point) else -1)
-  aim = aimed(touch, offset, small_screen)
+  aim = undo_offset(touch, offset, small_screen)
   if not small_screen.has(touch.center)
       or contact.all(i => i == contact[0] and i >= 0 and targets[i].kind != :inert) {
     return (:as_if_unnamed, by_scores)
@@ -62,24 +62,24 @@ fn model(
   all = candidates(plain, touch, aim, min_size)
   if by_scores is :sure(hit)
       and targets[hit.target].kind is :destructive
-      and canvas.get(aim.center) != hit.target {
+      and canvas.get(aim) != hit.target {
     return (:asks_first, :unsure([all.sorted_by(each => -each.score)[0]]))
   }
 
-  under_aim = canvas.get(aim.center) else return (:as_if_unnamed, by_scores)
+  under_aim = canvas.get(aim) else return (:as_if_unnamed, by_scores)
   var changed = without_hosts(targets)
   changed[under_aim].kind = :inert
   if_inert = Layout(small_screen, changed)
   guests = Set.of(contact.filter(i => i >= 0 and hosts_of(targets, i).has(under_aim)))
   is_near_miss = if_inert.patches.any(patch => {
-    guests.has(patch.owner) and is_in_margin(aim.center, under_aim, if_inert, patch, min_size)
+    guests.has(patch.owner) and is_in_margin(aim, under_aim, if_inert, patch, min_size)
   })
 
   shown = canvas.keys().filter(point => canvas[point] == under_aim)
-  is_kept = is_near_middle(aim.center.x, shown.map(point => Int(point.x)), min_size)
-    and is_near_middle(aim.center.y, shown.map(point => Int(point.y)), min_size)
+  is_kept = is_near_middle(aim.x, shown.map(point => Int(point.x)), min_size)
+    and is_near_middle(aim.y, shown.map(point => Int(point.y)), min_size)
   if is_near_miss and not is_kept {
-    host = all.filter(each => each.target == under_aim and each.point == aim.center)[0]
+    host = all.filter(each => each.target == under_aim and each.point == aim)[0]
     competing = candidates(if_inert, touch, aim, min_size).filter(each => guests.has(each.target))
     return (:gives_way, among_guests(competing, host, targets))
   }
@@ -87,7 +87,7 @@ fn model(
   hosts = hosts_of(targets, under_aim)
   if not hosts.is_empty() and targets[under_aim].kind == :ordinary and contact.has(under_aim) {
     competing = all.filter(each => not hosts.has(each.target))
-    return (:hosts_stand_aside, decide(competing, plain, aim.center))
+    return (:hosts_stand_aside, decide(competing, plain, aim))
   }
 
   (if is_near_miss { :keeps_middle } else { :as_if_unnamed }, by_scores)

@@ -2,11 +2,11 @@
 
 import ./choice { Choice, Hit, is_fair, is_safe }
 import ./first_try { keeps_the_rules }
-import ./geometry { Length, is_inside }
+import ./geometry { Length, Point, is_inside }
 import ./layout { Layout }
 import ./magnifier { magnify }
 import ./scoring { Candidate, candidates, is_corrected }
-import ./touch { Offset, Touch, aimed }
+import ./touch { Offset, Touch, undo_offset }
 
 // Returns a hit on the recent target if it's ordinary, and `choice` would open a magnifier that
 // lists it.
@@ -33,7 +33,7 @@ pub fn settle(
   listed = try contenders.first_where(contender => contender.target == recent)
   if layout.targets[listed.target].kind is :destructive { return none }
   if magnify(contenders, layout.bounds, touch.radius, min_size) is none { return none }
-  aim = aimed(touch, offset, layout.bounds)
+  aim = undo_offset(touch, offset, layout.bounds)
   Hit { target: listed.target, point: best_box(listed, layout, touch, aim, min_size).point }
 }
 
@@ -43,16 +43,16 @@ fn best_box(
   listed: Candidate,
   layout: Layout,
   touch: Touch,
-  aim: Touch,
+  aim: Point,
   min_size: Length,
 ) -> Candidate {
   proved require layout.exposes(listed.target, listed.point),
     layout.targets[listed.target].kind is not :inert
-  proved require is_corrected(listed.point, aim.center, layout, listed.target)
+  proved require is_corrected(listed.point, aim, layout, listed.target)
   claim layout.exposes(listed.target, result.point)
-  claim is_corrected(result.point, aim.center, layout, listed.target)
+  claim is_corrected(result.point, aim, layout, listed.target)
 
-  if listed.point != aim.center { return listed }
+  if listed.point != aim { return listed }
   boxes = candidates(layout, touch, aim, min_size).filter(box => box.target == listed.target)
   boxes.max_by(box => box.score) else never
 }

@@ -12,7 +12,7 @@ type Rule = unlisted | wins | destructive
 
 data Tap { touch: Touch, offset: Offset, min_size: Length }
 
-fn Tap.aim(self) -> Touch { aimed(@touch, @offset, small_screen) }
+fn Tap.aim(self) -> Point { undo_offset(@touch, @offset, small_screen) }
 
 fn Tap.on(self, targets: [Target], recent: Int?) -> Outcome {
   Screen(small_screen, targets, @min_size).resolve(@touch, @offset, recent)
@@ -39,7 +39,7 @@ fn model(targets: [Target], canvas: Map<Point, Int>, tap: Tap, recent: Int) -> (
   }
 
   if targets[recent].kind is :destructive { return (:destructive, usual) }
-  (:wins, :hit(best_hit(targets, tap, recent, canvas.get(tap.aim().center) == recent)))
+  (:wins, :hit(best_hit(targets, tap, recent, canvas.get(tap.aim()) == recent)))
 }
 
 test "a first try agrees with a model of the rules for a recent target" {

@@ -31,47 +31,44 @@ pub data Candidate {
   is_pressed: Bool,  // The finger really touches it, and its aim does more than graze it.
 }
 
-// Returns a candidate for each box that's in reach, so a target may have several. `aim` is the
-// touch with the person's offset taken away.
-pub fn candidates(layout: Layout, touch: Touch, aim: Touch, min_size: Length) -> List<Candidate> {
+// Returns a candidate for each box that's in reach, so a target may have several.
+pub fn candidates(layout: Layout, touch: Touch, aim: Point, min_size: Length) -> List<Candidate> {
   claim every candidate in result { is_sound(candidate, layout, touch) }
   claim every candidate in result { is_in_reach(touch, aim, layout, candidate.target, min_size) }
-  claim every candidate in result {
-    is_corrected(candidate.point, aim.center, layout, candidate.target)
-  }
+  claim every candidate in result { is_corrected(candidate.point, aim, layout, candidate.target) }
 
   claim every index in 0..layout.targets.size {
     if is_in_reach(touch, aim, layout, index, min_size)
-        and not is_behind_panel(aim.center, layout, index) {
+        and not is_behind_panel(aim, layout, index) {
       any candidate in result { candidate.target == index }
     }
   }
 
   claim every index in 0..layout.targets.size {
-    if layout.exposes(index, aim.center) and layout.targets[index].kind is not :inert {
-      any candidate in result { candidate.point == aim.center }
+    if layout.exposes(index, aim) and layout.targets[index].kind is not :inert {
+      any candidate in result { candidate.point == aim }
     }
   }
 
-  under_aim = layout.target_at(aim.center)
+  under_aim = layout.target_at(aim)
   var found = List<Candidate>()
   for at, patch in layout.patches {
     invariant every i in 0..at {
       if reaches_patch(touch, aim, layout, layout.patches[i], min_size)
-          and not is_behind_panel(aim.center, layout, layout.patches[i].owner) {
+          and not is_behind_panel(aim, layout, layout.patches[i].owner) {
         any candidate in found { candidate.target == layout.patches[i].owner }
       }
     }
 
     invariant every i in 0..at {
-      if is_in_any(aim.center, layout.patches[i].parts)
+      if is_in_any(aim, layout.patches[i].parts)
           and layout.targets[layout.patches[i].owner].kind is not :inert {
-        any candidate in found { candidate.point == aim.center }
+        any candidate in found { candidate.point == aim }
       }
     }
 
     if layout.targets[patch.owner].kind is :inert { continue }
-    is_enlarged = is_in_margin(aim.center, under_aim, layout, patch, min_size)
+    is_enlarged = is_in_margin(aim, under_aim, layout, patch, min_size)
     found.push(candidate_for(patch, is_enlarged, under_aim, layout, touch, aim) else continue)
   }
 
@@ -86,31 +83,30 @@ pub inline fn candidate_for(
   under_aim: Size?,
   layout: Layout,
   touch: Touch,
-  aim: Touch,
+  aim: Point,
 ) -> Candidate? {
-  proved require layout.patches.has(patch), layout.shows(under_aim, aim.center)
+  proved require layout.patches.has(patch), layout.shows(under_aim, aim)
   claim if result is some(candidate) {
     candidate.target == patch.owner
       and layout.exposes(patch.owner, candidate.point)
-      and is_corrected(candidate.point, aim.center, layout, patch.owner)
+      and is_corrected(candidate.point, aim, layout, patch.owner)
       and if candidate.is_pressed { is_touching(touch, layout, patch.owner) }
   }
 
-  claim if is_in_any(aim.center, patch.parts) {
-    result is some(candidate) and candidate.point == aim.center
-  }
+  claim if is_in_any(aim, patch.parts) { result is some(candidate) and candidate.point == aim }
 
-  point = try nearest_in(patch.parts, aim.center)
+  point = try nearest_in(patch.parts, aim)
   is_touched = overlaps_any(touch, patch.parts)
-  if not (is_touched or is_enlarged or overlaps_any(aim, patch.parts)) { return none }
-  covered = coverage(patch.parts, bounding_box(patch.parts), aim)
+  touch_at_aim = Touch { ..touch, center: aim }
+  if not (is_touched or is_enlarged or overlaps_any(touch_at_aim, patch.parts)) { return none }
+  covered = coverage(patch.parts, bounding_box(patch.parts), touch_at_aim)
   if covered < solid_coverage and is_panel_over(under_aim, layout, patch.owner) { return none }
   Candidate {
     target: patch.owner,
     point,
-    thickness: thickness_at(Touch { ..aim, center: point }, patch.parts),
+    thickness: thickness_at(Touch { ..touch, center: point }, patch.parts),
     score: (if is_enlarged { max(covered, solid_coverage) } else { covered })
-      / remoteness(point, aim),
+      / remoteness(point, touch_at_aim),
     is_pressed: is_touched and covered >= solid_coverage,
   }
 }
@@ -142,14 +138,14 @@ fn thickness_at(touch: Touch, parts: [Rect]) -> Positive {
 // The pressure on the parts, as a share of the most that something of their size could get. Plain
 // pressure would let a large target beat a small one even with the finger squarely on the small
 // one. It's rounded down, and only once, so it's below a quarter just when the exact share is.
-fn coverage(parts: [Rect], extent: Rect, aim: Touch) -> i128 {
+fn coverage(parts: [Rect], extent: Rect, touch: Touch) -> i128 {
   proved require not extent.is_empty()
   claim 0 <= result <= full_coverage
 
-  most = most_pressure_on(aim, extent)
+  most = most_pressure_on(touch, extent)
   var pressure: i128 = 0
   for part in parts {
-    pressure += pressure_on(aim, part)
+    pressure += pressure_on(touch, part)
     if pressure >= most { return full_coverage }  // The other parts can't have any.
   }
 
@@ -159,9 +155,9 @@ fn coverage(parts: [Rect], extent: Rect, aim: Touch) -> i128 {
 // This grows evenly with the distance, and is twice as much at the finger's edge as at its middle.
 // It's exact for a whole distance, and good to nine digits for any other. Those others are
 // irrational, so they can only tie with the same distance.
-fn remoteness(point: Point, aim: Touch) -> Positive {
-  scale = 1 << (31 - diameter(aim).bit_width())
-  halves = F64(diameter(aim)) + 2.0 * F64(point.squared_distance(aim.center)).sqrt()
+fn remoteness(point: Point, touch: Touch) -> Positive {
+  scale = 1 << (31 - diameter(touch).bit_width())
+  halves = F64(diameter(touch)) + 2.0 * F64(point.squared_distance(touch.center)).sqrt()
   (halves * F64(scale)).to_int_clamped(1, Int.max_value())  // It's always from 2^30 to 2^63.
 }
 
@@ -190,7 +186,7 @@ pub spec fn is_touching(touch: Touch, layout: Layout, index: Int) -> Bool {
 // its margin.
 pub spec fn is_in_reach(
   touch: Touch,
-  aim: Touch,
+  aim: Point,
   layout: Layout,
   index: Int,
   min_size: Int,
@@ -198,14 +194,14 @@ pub spec fn is_in_reach(
   0 <= index < layout.targets.size
     and layout.targets[index].kind is not :inert
     and (is_touching(touch, layout, index)
-      or is_touching(aim, layout, index)
-      or is_enlarged_to(aim.center, layout, index, min_size))
+      or is_touching(Touch { ..touch, center: aim }, layout, index)
+      or is_enlarged_to(aim, layout, index, min_size))
 }
 
 // The same for one patch, as the loop in `candidates` sees it.
 spec fn reaches_patch(
   touch: Touch,
-  aim: Touch,
+  aim: Point,
   layout: Layout,
   patch: Patch,
   min_size: Int,
@@ -213,11 +209,12 @@ spec fn reaches_patch(
   0 <= patch.owner < layout.targets.size
     and layout.targets[patch.owner].kind is not :inert
     and ((any point: Point {
-      is_in_any(point, patch.parts) and (is_in_contact(point, touch) or is_in_contact(point, aim))
+      is_in_any(point, patch.parts)
+        and (is_in_contact(point, touch) or is_in_contact(point, Touch { ..touch, center: aim }))
     })
-      or (is_free(aim.center, layout, patch.owner) and any box: Rect {
+      or (is_free(aim, layout, patch.owner) and any box: Rect {
         is_patch_of(patch, box, layout.bounds, layout.targets)
-          and is_near(aim.center, layout, patch.owner, box, min_size)
+          and is_near(aim, layout, patch.owner, box, min_size)
       }))
 }
 

@@ -15,15 +15,16 @@ pub fn Touch.new(x: Coordinate, y: Coordinate, radius: Length) -> Touch {
   Touch { center: Point { x, y }, radius }
 }
 
-// Returns the touch that the person would have made without their habit. Nobody aims off the
-// screen, so it stops at the edge.
-pub fn aimed(touch: Touch, offset: Offset, bounds: Rect) -> Touch {
+// Returns the aim, which is where the touch would have been centered without the person's habit.
+// Nobody aims off the screen, so it stops at the edge.
+pub fn undo_offset(touch: Touch, offset: Offset, bounds: Rect) -> Point {
   proved require not bounds.is_empty()
   claim result == aim_of(touch, offset, bounds)
 
-  x = (touch.center.x - offset.x).clamp(bounds.left, bounds.right - 1)
-  y = (touch.center.y - offset.y).clamp(bounds.top, bounds.bottom - 1)
-  Touch(x, y, touch.radius)
+  Point {
+    x: (touch.center.x - offset.x).clamp(bounds.left, bounds.right - 1),
+    y: (touch.center.y - offset.y).clamp(bounds.top, bounds.bottom - 1),
+  }
 }
 
 pub fn Touch.overlaps(self, rect: Rect) -> Bool {
@@ -77,9 +78,10 @@ pub spec fn is_in_contact(point: Point, touch: Touch) -> Bool {
   across * across + down * down <= touch.radius * touch.radius
 }
 
-// The touch less the offset, stopped at the edge of the screen.
-pub spec fn aim_of(touch: Touch, offset: Offset, bounds: Rect) -> Touch {
-  x = max(bounds.left, min(touch.center.x - offset.x, bounds.right - 1))
-  y = max(bounds.top, min(touch.center.y - offset.y, bounds.bottom - 1))
-  Touch { center: Point { x, y }, radius: touch.radius }
+// The touch's center less the offset, stopped at the edge of the screen.
+pub spec fn aim_of(touch: Touch, offset: Offset, bounds: Rect) -> Point {
+  Point {
+    x: max(bounds.left, min(touch.center.x - offset.x, bounds.right - 1)),
+    y: max(bounds.top, min(touch.center.y - offset.y, bounds.bottom - 1)),
+  }
 }

@@ -8,8 +8,8 @@ test "the contact is round" {
 }
 
 test "the aim is the touch without the offset, and stays on the screen" {
-  expect aimed(Touch(10, 10, 3), Offset { x: -2, y: 4 }, small_screen) == Touch(12, 6, 3)
-  expect aimed(Touch(22, 1, 3), Offset { x: -9, y: 4 }, small_screen) == Touch(23, 0, 3)
+  expect undo_offset(Touch(10, 10, 3), Offset { x: -2, y: 4 }, small_screen) == Point(12, 6)
+  expect undo_offset(Touch(22, 1, 3), Offset { x: -9, y: 4 }, small_screen) == Point(23, 0)
 }
 
 test "all the pressure is within the radius" (radius: Span) {
