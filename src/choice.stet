@@ -5,7 +5,8 @@ part proofs/choice
 import ./geometry { Length, Point, Rect, is_in_any, is_inside, nearest_in, subtract }
 import ./layout { Layout }
 import ./scoring {
-  Candidate, candidates, is_behind_panel, is_corrected, is_in_reach, is_sound, is_touching,
+  Candidate, box_under, candidates, is_behind_panel, is_corrected, is_in_reach, is_sound,
+  is_touching,
 }
 import ./touch { Offset, Touch, aim_of, is_in_contact, overlaps_any, undo_offset }
 
@@ -67,7 +68,10 @@ pub fn choose(layout: Layout, touch: Touch, offset: Offset, min_size: Length) ->
 
   claim if is_inside(touch.center, layout.bounds) and enclosing_target(layout, touch) is none {
     spec at = undo_offset(touch, offset, layout.bounds)
-    identical(result, decide(candidates(layout, touch, at, min_size), layout, at))
+    identical(
+      result,
+      decide(candidates(layout, touch, at, layout.target_at(at), min_size), layout, at),
+    )
   }
 
   if not layout.bounds.has(touch.center) { return :nothing }
@@ -77,7 +81,7 @@ pub fn choose(layout: Layout, touch: Touch, offset: Offset, min_size: Length) ->
     return :sure(Hit { target, point })
   }
 
-  decide(candidates(layout, touch, aim, min_size), layout, aim)
+  decide(candidates(layout, touch, aim, layout.target_at(aim), min_size), layout, aim)
 }
 
 // Lets the scores decide among these candidates.
@@ -189,9 +193,9 @@ fn contenders_among(all: [Candidate], layout: Layout, aim: Point) -> List<Candid
   runners = front_runners(all)
   best = runners.first() else return []
   if layout.targets[best.target].kind is not :destructive { return runners }
-  under_aim = all.first_where(candidate => candidate.point == aim) else return runners
-  if runners.any(runner => runner.target == under_aim.target) { return runners }
-  runners + [under_aim]
+  aimed_box = box_under(aim, all) else return runners
+  if runners.any(runner => runner.target == aimed_box.target) { return runners }
+  runners + [aimed_box]
 }
 
 // Returns the best candidate and those that come close to it, best first.

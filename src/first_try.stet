@@ -9,7 +9,8 @@ import ./geometry { Length, Point, Rect, bounding_box, is_in_any, is_inside, is_
 import ./hosts { has_host, host_of, is_guest_of, sits_on }
 import ./layout { Layout, Patch }
 import ./scoring {
-  Candidate, candidate_for, candidates, is_behind_panel, is_corrected, is_sound, is_touching,
+  Candidate, box_under, candidate_for, candidates, is_behind_panel, is_corrected, is_sound,
+  is_touching,
 }
 import ./touch { Offset, Touch, aim_of, overlaps_any, undo_offset }
 
@@ -63,7 +64,8 @@ pub fn plain_try(layout: Layout, touch: Touch, offset: Offset, min_size: Length)
   }
 
   // Only its best box is asked about, since its others may be too far away to magnify.
-  best = front_runners(candidates(layout, touch, aim, min_size)).first() else never
+  best = front_runners(candidates(layout, touch, aim, layout.target_at(aim), min_size)).first()
+    else never
   :unsure([best])
 }
 
@@ -117,7 +119,7 @@ fn choice_by_hosts(layout: Layout, touch: Touch, offset: Offset, min_size: Lengt
 
   // If the aim is on an ordinary guest that's touched, its hosts stand aside.
   if not touched.has(under_aim) or layout.targets[under_aim].kind is not :ordinary { return none }
-  competing = all_but_hosts(candidates(layout, touch, aim, min_size), layout, under_aim)
+  competing = all_but_hosts(candidates(layout, touch, aim, under_aim, min_size), layout, under_aim)
   prove reaches(touch, offset, layout, under_aim, min_size)
   prove any candidate in competing { candidate.point == aim and candidate.target == under_aim }
 
@@ -250,9 +252,8 @@ fn give_way(
     return :sure(Hit { target: best.target, point: best.point })
   }
 
-  all = candidates(layout, touch, aim, min_size)
-  at_aim = all.first_where(each => each.target == host and each.point == aim) else never
-  :unsure(runners + [at_aim])
+  host_box = box_under(aim, candidates(layout, touch, aim, host, min_size)) else never
+  :unsure(runners + [host_box])
 }
 
 // Scores these patches as if the host that's under the aim were free space.

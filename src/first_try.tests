@@ -59,7 +59,7 @@ fn model(
     return (:as_if_unnamed, by_scores)
   }
 
-  all = candidates(plain, touch, aim, min_size)
+  all = candidates(plain, touch, aim, plain.target_at(aim), min_size)
   if by_scores is :sure(hit)
       and targets[hit.target].kind is :destructive
       and canvas.get(aim) != hit.target {
@@ -80,7 +80,8 @@ fn model(
     and is_near_middle(aim.y, shown.map(point => Int(point.y)), min_size)
   if is_near_miss and not is_kept {
     host = all.filter(each => each.target == under_aim and each.point == aim)[0]
-    competing = candidates(if_inert, touch, aim, min_size).filter(each => guests.has(each.target))
+    competing =
+      candidates(if_inert, touch, aim, under_aim, min_size).filter(each => guests.has(each.target))
     return (:gives_way, among_guests(competing, host, targets))
   }
 

@@ -52,9 +52,9 @@ fn best_box(
   claim layout.exposes(listed.target, result.point)
   claim is_corrected(result.point, aim, layout, listed.target)
 
-  if listed.point != aim { return listed }
-  boxes = candidates(layout, touch, aim, min_size).filter(box => box.target == listed.target)
-  boxes.max_by(box => box.score) else never
+  if not listed.is_under(aim) { return listed }
+  all = candidates(layout, touch, aim, listed.target, min_size)
+  all.filter(box => box.target == listed.target).max_by(box => box.score) else never
 }
 
 // Whether the choice would open a magnifier that lists the target.

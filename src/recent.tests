@@ -23,7 +23,7 @@ fn best_hit(targets: [Target], tap: Tap, recent: Int, is_under_aim: Bool) -> Hit
   layout = Layout(small_screen, targets)
   :unsure(contenders) = first_try(layout, tap.touch, tap.offset, tap.min_size) else panic("it asks")
   scored = if is_under_aim {
-    candidates(layout, tap.touch, tap.aim(), tap.min_size)
+    candidates(layout, tap.touch, tap.aim(), recent, tap.min_size)
   } else {
     contenders
   }

@@ -31,8 +31,26 @@ pub data Candidate {
   is_pressed: Bool,  // The finger really touches it, and its aim does more than graze it.
 }
 
-// Returns a candidate for each box that's in reach, so a target may have several.
-pub fn candidates(layout: Layout, touch: Touch, aim: Point, min_size: Length) -> List<Candidate> {
+// Whether the aim is on this candidate's box, which is so just when the aim is itself the box's
+// closest exposed point. Only one target is exposed at a point, so the candidate's is then the
+// target under the aim, as `candidates` claims. That target may have other boxes too.
+pub fn Candidate.is_under(self, aim: Point) -> Bool { @point == aim }
+
+// Returns the candidate for the box that the aim is on. An inert target has none.
+pub fn box_under(aim: Point, all: [Candidate]) -> Candidate? {
+  all.first_where(candidate => candidate.is_under(aim))
+}
+
+// Returns a candidate for each box that's in reach, so a target may have several. Here and
+// elsewhere, `under_aim` is what `target_at` gives for the aim.
+pub fn candidates(
+  layout: Layout,
+  touch: Touch,
+  aim: Point,
+  under_aim: Size?,
+  min_size: Length,
+) -> List<Candidate> {
+  proved require layout.shows(under_aim, aim)
   claim every candidate in result { is_sound(candidate, layout, touch) }
   claim every candidate in result { is_in_reach(touch, aim, layout, candidate.target, min_size) }
   claim every candidate in result { is_corrected(candidate.point, aim, layout, candidate.target) }
@@ -44,13 +62,17 @@ pub fn candidates(layout: Layout, touch: Touch, aim: Point, min_size: Length) ->
     }
   }
 
+  // `is_under` and `target_at` agree on which target is under the aim.
+  claim every candidate in result {
+    if candidate.is_under(aim) { under_aim == candidate.target }
+  }
+
   claim every index in 0..layout.targets.size {
     if layout.exposes(index, aim) and layout.targets[index].kind is not :inert {
       any candidate in result { candidate.point == aim }
     }
   }
 
-  under_aim = layout.target_at(aim)
   var found = List<Candidate>()
   for at, patch in layout.patches {
     invariant every i in 0..at {
@@ -113,14 +135,14 @@ pub inline fn candidate_for(
 
 // An inert target has no score to compete with. Without this test, a tap on a dialog's panel would
 // go to any link that it grazed on the page behind.
-fn is_panel_over(shown: Size?, layout: Layout, target: Size) -> Bool {
+fn is_panel_over(under_aim: Size?, layout: Layout, target: Size) -> Bool {
   proved require target < layout.targets.size,
-    if shown is some(other) { other < layout.targets.size }
+    if under_aim is some(other) { other < layout.targets.size }
   claim every point: Point {
-    if layout.shows(shown, point) { result == is_behind_panel(point, layout, target) }
+    if layout.shows(under_aim, point) { result == is_behind_panel(point, layout, target) }
   }
 
-  other = shown else return false
+  other = under_aim else return false
   layout.targets[other].kind is :inert and is_in_front(layout.targets, other, target)
 }
 

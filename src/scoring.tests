@@ -1,8 +1,11 @@
 import ./target { Target }
+import ./touch { Offset, undo_offset }
 import /tests/helpers { phone }
 
-fn scored(targets: [Target], touch: Touch) -> List<Candidate> {
-  candidates(Layout(phone, targets), touch, touch.center, 0)
+fn scored(targets: [Target], touch: Touch, offset: Offset = Offset {}) -> List<Candidate> {
+  layout = Layout(phone, targets)
+  aim = undo_offset(touch, offset, phone)
+  candidates(layout, touch, aim, layout.target_at(aim), 0)
 }
 
 test "a finger that's squarely on a target gives it full marks, whatever its size" {
@@ -22,10 +25,10 @@ test "a score falls as the finger moves away, until the target is out of reach" 
 }
 
 test "a graze isn't a press, and nor is an aim with no contact" {
-  layout = Layout(phone, [Target { boxes: [Rect(0, 0, 100, 100)] }])
-  expect not candidates(layout, Touch(115, 50, 20), Point(115, 50), 0)[0].is_pressed
-  expect not candidates(layout, Touch(106, 50, 5), Point(94, 50), 0)[0].is_pressed
-  expect candidates(layout, Touch(104, 50, 5), Point(94, 50), 0)[0].is_pressed
+  targets = [Target { boxes: [Rect(0, 0, 100, 100)] }]
+  expect not scored(targets, Touch(115, 50, 20))[0].is_pressed
+  expect not scored(targets, Touch(106, 50, 5), Offset { x: 12 })[0].is_pressed
+  expect scored(targets, Touch(104, 50, 5), Offset { x: 10 })[0].is_pressed
 }
 
 test "an inert target isn't a candidate, and nor is what it covers" {

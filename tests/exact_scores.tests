@@ -87,7 +87,7 @@ fn random_layout(edit rng: random.Rng) -> Layout {
 fn check(layout: Layout, touch: Touch, min_size: Length, edit seen: Map<Line, Int>) {
   var scores =
     layout.patches.filter_map(patch => score_of(patch, layout, touch, min_size, edit seen))
-  all = candidates(layout, touch, touch.center, min_size)
+  all = candidates(layout, touch, touch.center, layout.target_at(touch.center), min_size)
   expect all.map(each => (each.target, each.is_pressed))
     == scores.map(score => (score.target, score.is_pressed))
 
