@@ -11,8 +11,8 @@ import ./src/choice {
   Choice, choose, is_aimed_at, is_fair, is_safe, is_wholly_on, reaches, reaches_only, respects_aim,
 }
 import ./src/first_try {
-  first_try, gives_way, hosts_matter, is_aimed_at_middle, is_deliberate, is_favored,
-  is_touched_guest, plain_try,
+  first_try, gives_way, hosts_matter, is_deliberate, is_favored, is_near_middle, is_touched_guest,
+  plain_try,
 }
 import ./src/geometry { is_in_any, is_inside, is_within }
 import ./src/habit { is_modest, is_toward_slip, learn }
@@ -26,7 +26,7 @@ import ./src/second_try {
   second_try,
 }
 import ./src/target
-import ./src/touch
+import ./src/touch { aim_of }
 
 pub type Zoom = magnifier.Zoom
 
@@ -158,7 +158,9 @@ pub fn Screen.resolve(
   }
 
   claim if choose(@layout, touch, offset, @min_size) returns before {
-    if before is :sure(hit) and is_aimed_at_middle(touch, offset, @layout, hit.target, @min_size) {
+    if before is :sure(hit)
+        and is_aimed_at(touch, offset, @layout, hit.target)
+        and is_near_middle(aim_of(touch, offset, @layout.bounds), @layout, hit.target, @min_size) {
       result is :hit(same) and same == hit
     }
   }

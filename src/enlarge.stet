@@ -6,25 +6,24 @@ import ./geometry {
 import ./layout { Layout, Patch, is_in_front, is_patch_of, window_of }
 import ./target { is_over }
 
-// Whether the point is in the margin that a patch gains. `shown` is the target that's there.
+// Whether the aim is in the margin that a patch gains.
 pub fn is_in_margin(
-  point: Point,
-  shown: Size?,
+  aim: Point,
+  under_aim: Size?,
   layout: Layout,
   patch: Patch,
   min_size: Length,
 ) -> Bool {
   proved require patch.owner < layout.targets.size, has_none_empty(patch.parts)
-  proved require layout.shows(shown, point)
+  proved require layout.shows(under_aim, aim)
   claim every box: Rect {
     if is_patch_of(patch, box, layout.bounds, layout.targets) {
       result
-        == (is_free(point, layout, patch.owner)
-          and is_near(point, layout, patch.owner, box, min_size))
+        == (is_free(aim, layout, patch.owner) and is_near(aim, layout, patch.owner, box, min_size))
     }
   }
 
-  would_grow_to(point, layout, patch, min_size) and is_free_for(shown, layout, patch.owner)
+  would_grow_to(aim, layout, patch, min_size) and is_free_for(under_aim, layout, patch.owner)
 }
 
 // Whether the point would be in the patch's margin if that space were free. What's exposed of it is
@@ -54,13 +53,13 @@ pub inline fn would_grow_to(point: Point, layout: Layout, patch: Patch, min_size
 
   prove every box: Rect {
     if is_patch_of(patch, box, layout.bounds, layout.targets) {
-      is_extent(extent, layout, patch.owner, box)
+      holds_exposed_box(extent, layout, patch.owner, box)
     }
   }
 
   prove every box: Rect, outer: Rect {
     if is_patch_of(patch, box, layout.bounds, layout.targets)
-        and is_extent(outer, layout, patch.owner, box) {
+        and holds_exposed_box(outer, layout, patch.owner, box) {
       extent.is_empty() or is_within(extent, outer)
     }
   }
@@ -73,17 +72,17 @@ fn growth(side: Size, min_size: Length) -> Length { max(min_size - side, 0).ceil
 
 // A button may spread over the panel that it sits on, but not over one that covers it, or over
 // anything that can be chosen.
-fn is_free_for(shown: Size?, layout: Layout, target: Size) -> Bool {
+fn is_free_for(under_aim: Size?, layout: Layout, target: Size) -> Bool {
   proved require target < layout.targets.size,
-    if shown is some(other) { other < layout.targets.size }
+    if under_aim is some(other) { other < layout.targets.size }
   claim every point: Point {
-    if layout.shows(shown, point) {
+    if layout.shows(under_aim, point) {
       is_free(point, layout, target)
         == (result and is_inside(point, window_of(layout.targets[target], layout.bounds)))
     }
   }
 
-  other = shown else return true
+  other = under_aim else return true
   layout.targets[other].kind is :inert and is_in_front(layout.targets, target, other)
 }
 
@@ -114,20 +113,21 @@ pub spec fn is_free(point: Point, layout: Layout, index: Int) -> Bool {
 }
 
 // Whether what's exposed of a box would reach this point, if its extent grew to the minimum size.
+// Any rectangle around it can stand for the extent, since a larger one only grows less.
 pub spec fn is_near(point: Point, layout: Layout, index: Int, box: Rect, min_size: Int) -> Bool {
-  any extent: Rect, from: Point {
+  any outer: Rect, from: Point {
     is_inside(from, box)
       and layout.exposes(index, from)
-      and is_extent(extent, layout, index, box)
-      and is_bridged(point.x - from.x, extent.right - extent.left, min_size)
-      and is_bridged(point.y - from.y, extent.bottom - extent.top, min_size)
+      and holds_exposed_box(outer, layout, index, box)
+      and is_bridged(point.x - from.x, outer.right - outer.left, min_size)
+      and is_bridged(point.y - from.y, outer.bottom - outer.top, min_size)
   }
 }
 
-// Whether a rectangle holds all that's exposed of a box.
-spec fn is_extent(extent: Rect, layout: Layout, index: Int, box: Rect) -> Bool {
+// Whether a rectangle holds all that's exposed of a box. It needn't be the smallest that does.
+spec fn holds_exposed_box(rect: Rect, layout: Layout, index: Int, box: Rect) -> Bool {
   every point: Point {
-    if is_inside(point, box) and layout.exposes(index, point) { is_inside(point, extent) }
+    if is_inside(point, box) and layout.exposes(index, point) { is_inside(point, rect) }
   }
 }
 

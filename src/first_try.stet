@@ -35,7 +35,9 @@ pub fn first_try(layout: Layout, touch: Touch, offset: Offset, min_size: Length)
   }
 
   claim if choose(layout, touch, offset, min_size) returns before {
-    if before is :sure(hit) and is_aimed_at_middle(touch, offset, layout, hit.target, min_size) {
+    if before is :sure(hit)
+        and is_aimed_at(touch, offset, layout, hit.target)
+        and is_near_middle(aim_of(touch, offset, layout.bounds), layout, hit.target, min_size) {
       result is :sure(same) and same == hit
     }
   }
@@ -87,7 +89,8 @@ fn choice_by_hosts(layout: Layout, touch: Touch, offset: Offset, min_size: Lengt
   claim if result is some(:sure(hit)) { layout.targets[hit.target].kind is :ordinary }
   claim if result is some(choice)
       and choose(layout, touch, offset, min_size) is :sure(hit)
-      and is_aimed_at_middle(touch, offset, layout, hit.target, min_size) {
+      and is_aimed_at(touch, offset, layout, hit.target)
+      and is_near_middle(aim_of(touch, offset, layout.bounds), layout, hit.target, min_size) {
     choice is :sure(same) and same == hit
   }
 
@@ -108,13 +111,13 @@ fn choice_by_hosts(layout: Layout, touch: Touch, offset: Offset, min_size: Lengt
       and would_be_enlarged_to(aim, layout, guest, min_size)
   }
 
-  if is_near_miss and not is_at_middle(aim, layout, under_aim, min_size) {
+  if is_near_miss and not is_kept_by_host(aim, layout, under_aim, min_size) {
     prove reaches(touch, offset, layout, under_aim, min_size)
     prove every patch in guests {
       patch.owner != under_aim and reaches(touch, offset, layout, patch.owner, min_size)
     }
 
-    return give_way(under_aim, guests, layout, touch, aim, min_size)
+    return choose_among_guests(under_aim, guests, layout, touch, aim, min_size)
   }
 
   // If the aim is on an ordinary guest that's touched, its hosts stand aside.
@@ -195,7 +198,7 @@ fn patches_on(host: Size, guests: Set<Size>, layout: Layout) -> List<Patch> {
 }
 
 // A host keeps its middle, or a short chip would be swallowed by the margin of its cross.
-fn is_at_middle(aim: Point, layout: Layout, host: Size, min_size: Length) -> Bool {
+fn is_kept_by_host(aim: Point, layout: Layout, host: Size, min_size: Length) -> Bool {
   proved require layout.exposes(host, aim)
   claim result == is_near_middle(aim, layout, host, min_size)
 
@@ -209,7 +212,7 @@ fn is_at_middle(aim: Point, layout: Layout, host: Size, min_size: Length) -> Boo
   }
 
   prove every outer: Rect {
-    if holds_all(outer, layout, host) { is_within(extent, outer) }
+    if holds_exposed_target(outer, layout, host) { is_within(extent, outer) }
   }
 
   (aim.x - (extent.left + extent.width() / 2)).abs() <= min_size / 4
@@ -217,7 +220,7 @@ fn is_at_middle(aim: Point, layout: Layout, host: Size, min_size: Length) -> Boo
 }
 
 // Decides among the guests of the host that's under the aim, as if that host were inert.
-fn give_way(
+fn choose_among_guests(
   host: Size,
   guests: [Patch],
   layout: Layout,
@@ -390,31 +393,20 @@ spec fn leaves_out_hosts(choice: Choice, layout: Layout, guest: Int) -> Bool {
   }
 }
 
-pub spec fn is_aimed_at_middle(
-  touch: Touch,
-  offset: Offset,
-  layout: Layout,
-  index: Int,
-  min_size: Int,
-) -> Bool {
-  is_aimed_at(touch, offset, layout, index)
-    and is_near_middle(aim_of(touch, offset, layout.bounds), layout, index, min_size)
-}
-
 // Whether the point is within a quarter of the minimum size of the middle of the smallest rectangle
 // that holds all that's exposed of the target.
-spec fn is_near_middle(point: Point, layout: Layout, index: Int, min_size: Int) -> Bool {
+pub spec fn is_near_middle(point: Point, layout: Layout, index: Int, min_size: Int) -> Bool {
   any extent: Rect {
-    holds_all(extent, layout, index)
+    holds_exposed_target(extent, layout, index)
       and (every outer: Rect {
-        if holds_all(outer, layout, index) { is_within(extent, outer) }
+        if holds_exposed_target(outer, layout, index) { is_within(extent, outer) }
       })
       and -min_size <= 4 * (point.x - extent.left - (extent.right - extent.left) / 2) <= min_size
       and -min_size <= 4 * (point.y - extent.top - (extent.bottom - extent.top) / 2) <= min_size
   }
 }
 
-spec fn holds_all(rect: Rect, layout: Layout, index: Int) -> Bool {
+spec fn holds_exposed_target(rect: Rect, layout: Layout, index: Int) -> Bool {
   every point: Point {
     if layout.exposes(index, point) { is_inside(point, rect) }
   }

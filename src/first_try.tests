@@ -24,10 +24,10 @@ fn hosts_of(targets: [Target], guest: Int) -> List<Int> {
   hosts
 }
 
-fn is_near_middle(aim: Int, places: [Int], min_size: Int) -> Bool {
+fn is_central(place: Int, places: [Int], min_size: Int) -> Bool {
   sorted = places.sorted()
   middle = sorted[0] + (sorted[sorted.size - 1] + 1 - sorted[0]) / 2
-  4 * (aim - middle).abs() <= min_size
+  4 * (place - middle).abs() <= min_size
 }
 
 fn among_guests(all: [Candidate], host: Candidate, targets: [Target]) -> Choice {
@@ -75,9 +75,9 @@ fn model(
     guests.has(patch.owner) and is_in_margin(aim, under_aim, if_inert, patch, min_size)
   })
 
-  shown = canvas.keys().filter(point => canvas[point] == under_aim)
-  is_kept = is_near_middle(aim.x, shown.map(point => Int(point.x)), min_size)
-    and is_near_middle(aim.y, shown.map(point => Int(point.y)), min_size)
+  cells = canvas.keys().filter(point => canvas[point] == under_aim)
+  is_kept = is_central(aim.x, cells.map(point => Int(point.x)), min_size)
+    and is_central(aim.y, cells.map(point => Int(point.y)), min_size)
   if is_near_miss and not is_kept {
     host = all.filter(each => each.target == under_aim and each.point == aim)[0]
     competing =

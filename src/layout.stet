@@ -198,9 +198,9 @@ pub spec fn Layout.exposes(self, index: Int, point: Point) -> Bool {
 }
 
 // Whether this is the one target that's exposed at the point, or none if no target is.
-pub spec fn Layout.shows(self, shown: Size?, point: Point) -> Bool {
-  (if shown is some(index) { @exposes(index, point) }) and every index in 0..@targets.size {
-    if @exposes(index, point) { shown == some(index) }
+pub spec fn Layout.shows(self, target: Size?, point: Point) -> Bool {
+  (if target is some(index) { @exposes(index, point) }) and every index in 0..@targets.size {
+    if @exposes(index, point) { target == some(index) }
   }
 }
 

@@ -24,25 +24,27 @@ pub fn second_try(
     }
   }
 
-  spec image = magnified(layout, magnifier)
-  claim if result is some(hit) { respects_aim(hit.target, touch, offset, image) }
   claim if result is some(hit) {
-    is_fair_in_view(hit, touch, offset, image, magnifier, min_size)
+    respects_aim(hit.target, touch, offset, magnified(layout, magnifier))
+  }
+
+  claim if result is some(hit) {
+    is_fair_in_view(hit, touch, offset, magnified(layout, magnifier), magnifier, min_size)
   }
 
   claim every index in 0..layout.targets.size {
-    if reaches_only(touch, offset, image, index, min_size) {
+    if reaches_only(touch, offset, magnified(layout, magnifier), index, min_size) {
       result is some(hit) and hit.target == index
     }
   }
 
-  shown = magnified(layout, magnifier)
-  hit = try final_choice(shown, touch, offset, min_size)
+  image = magnified(layout, magnifier)
+  hit = try final_choice(image, touch, offset, min_size)
 
   // The view's edge can cut a large target to a sliver that's hard to see, and easy to press.
   if layout.targets[hit.target].kind is :destructive
       and not magnifier.contenders.has(hit.target)
-      and shown.target_at(touch.center) != hit.target {
+      and image.target_at(touch.center) != hit.target {
     return none
   }
 
