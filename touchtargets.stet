@@ -7,23 +7,24 @@ pub module
 
 must not panic
 
-import ./src/choice {
-  Choice, choose, is_aimed_at, is_fair, is_safe, is_wholly_on, reaches, reaches_only, respects_aim,
-}
+import ./src/choice { Choice, choose }
 import ./src/first_try {
-  first_try, gives_way, hosts_matter, is_deliberate, is_favored, is_near_middle, is_touched_guest,
-  plain_try,
+  first_try, gives_way, hosts_matter, is_favored, is_near_middle, is_touched_guest, plain_try,
 }
 import ./src/geometry { is_in_any, is_inside, is_within }
 import ./src/habit { is_modest, is_toward_slip, learn }
 import ./src/hosts { has_host, sits_on }
 import ./src/layout { Layout }
 import ./src/magnifier { magnify }
+import ./src/promises {
+  is_aimed_at, is_deliberate, is_reached_and_corrected, is_wholly_on, reaches, reaches_only,
+  respects_aim,
+}
 import ./src/recent { asks_about, settle }
 import ./src/scoring { is_touching }
 import ./src/second_try {
-  has_a_sure_spot, is_fair_in_view, is_no_surprise, is_safe_in_view, is_wholly_on_image, magnified,
-  second_try,
+  has_a_sure_spot, is_image_touched_if_destructive, is_no_surprise,
+  is_reached_and_corrected_in_view, is_wholly_on_image, magnified, second_try,
 }
 import ./src/target
 import ./src/touch { aim_of }
@@ -66,14 +67,16 @@ pub fn Screen.resolve(
   recent: Int? = none,
 ) -> Outcome {
   claim if not is_inside(touch.center, @layout.bounds) { result is :miss }
-  claim if result is :hit(hit) { is_safe(hit, @layout, touch) }
-  claim if result is :hit(hit) { respects_aim(hit.target, touch, offset, @layout) }
+  claim if result is :hit(hit) { @layout.is_choosable_at(hit.target, hit.point) }
   claim if result is :hit(hit) { is_deliberate(hit.target, touch, offset, @layout) }
   claim every index in 0..@layout.targets.size {
     if is_wholly_on(touch, @layout, index) { result is :hit(hit) and hit.target == index }
   }
 
-  claim if result is :hit(hit) { is_fair(hit, touch, offset, @layout, @min_size) }
+  claim if result is :hit(hit) {
+    is_reached_and_corrected(hit, touch, offset, @layout, @min_size)
+  }
+
   claim every index in 0..@layout.targets.size {
     if reaches_only(touch, offset, @layout, index, @min_size) {
       result is :hit(hit) and hit.target == index
@@ -235,7 +238,12 @@ fn Screen.outcome_of(self, choice: Choice, touch: Touch) -> Outcome {
 // position in the list, since that's how the magnifier knows which ones it asked about.
 pub fn Screen.retry(self, magnifier: Magnifier, touch: Touch, offset: Offset = Offset {}) -> Hit? {
   claim if not is_inside(touch.center, magnifier.view) { result is none }
-  claim if result is some(hit) { is_safe_in_view(hit, @layout, magnifier, touch) }
+  claim if result is some(hit) { @layout.is_choosable_at(hit.target, hit.point) }
+  claim if result is some(hit) { is_inside(hit.point, magnifier.region) }
+  claim if result is some(hit) {
+    is_image_touched_if_destructive(hit, @layout, magnifier, touch)
+  }
+
   claim if result is some(hit) { is_no_surprise(hit, @layout, magnifier, touch) }
   claim every index in 0..@layout.targets.size {
     if is_wholly_on_image(touch, @layout, magnifier, index) {
@@ -246,7 +254,7 @@ pub fn Screen.retry(self, magnifier: Magnifier, touch: Touch, offset: Offset = O
   spec image = magnified(@layout, magnifier)
   claim if result is some(hit) { respects_aim(hit.target, touch, offset, image) }
   claim if result is some(hit) {
-    is_fair_in_view(hit, touch, offset, image, magnifier, @min_size)
+    is_reached_and_corrected_in_view(hit, touch, offset, image, magnifier, @min_size)
   }
 
   claim every index in 0..@layout.targets.size {

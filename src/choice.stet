@@ -4,11 +4,13 @@ part proofs/choice
 
 import ./geometry { Length, Point, Rect, is_in_any, is_inside, nearest_in, subtract }
 import ./layout { Layout }
-import ./scoring {
-  Candidate, box_under, candidates, is_behind_panel, is_corrected, is_in_reach, is_sound,
-  is_touching,
+import ./promises {
+  asks_only_in_doubt, is_touched_if_destructive, is_wholly_on, offers_aimed_target,
+  offers_only_what_is_reached, offers_only_what_shows, picks_enclosing_target, picks_lone_target,
+  respects_aim,
 }
-import ./touch { Offset, Touch, aim_of, is_in_contact, overlaps_any, undo_offset }
+import ./scoring { Candidate, box_under, candidates }
+import ./touch { Offset, Touch, is_in_contact, overlaps_any, undo_offset }
 
 // A candidate can't be told apart from the best one if it has this share of its score.
 const rival_percent = 70
@@ -21,51 +23,14 @@ pub type Choice = sure(Hit) | unsure(List<Candidate>) | nothing
 
 // This takes no account of hosts. `first_try` does, and a second try mustn't.
 pub fn choose(layout: Layout, touch: Touch, offset: Offset, min_size: Length) -> Choice {
-  claim if result is :sure(hit) { is_safe(hit, layout, touch) }
+  claim offers_only_what_shows(result, layout)
+  claim picks_enclosing_target(result, touch, layout)
+  claim offers_only_what_is_reached(result, touch, offset, layout, min_size)
+  claim picks_lone_target(result, touch, offset, layout, min_size)
+  claim asks_only_in_doubt(result, layout)
+  claim offers_aimed_target(result, touch, offset, layout)
+  claim if result is :sure(hit) { is_touched_if_destructive(hit.target, touch, layout) }
   claim if result is :sure(hit) { respects_aim(hit.target, touch, offset, layout) }
-  claim if result is :unsure(contenders) {
-    every contender in contenders { is_sound(contender, layout, touch) }
-  }
-
-  claim every index in 0..layout.targets.size {
-    if is_wholly_on(touch, layout, index) { result is :sure(hit) and hit.target == index }
-  }
-
-  claim if result is :sure(hit) { is_fair(hit, touch, offset, layout, min_size) }
-  claim if result is :unsure(contenders) {
-    every contender in contenders {
-      is_fair(
-        Hit { target: contender.target, point: contender.point },
-        touch,
-        offset,
-        layout,
-        min_size,
-      )
-    }
-  }
-
-  claim every index in 0..layout.targets.size {
-    if reaches_only(touch, offset, layout, index, min_size) {
-      result is :sure(hit) and hit.target == index
-    }
-  }
-
-  claim if result is :unsure(contenders) {
-    any contender in contenders {
-      contender.target != contenders[0].target
-        or layout.targets[contender.target].kind is :destructive
-    }
-  }
-
-  claim if result is :unsure(contenders)
-      and layout.targets[contenders[0].target].kind is :destructive {
-    every index in 0..layout.targets.size {
-      if is_aimed_at(touch, offset, layout, index) {
-        any contender in contenders { contender.target == index }
-      }
-    }
-  }
-
   claim if is_inside(touch.center, layout.bounds) and enclosing_target(layout, touch) is none {
     spec at = undo_offset(touch, offset, layout.bounds)
     identical(
@@ -226,77 +191,4 @@ pub spec fn best_of(all: [Candidate]) -> Candidate {
   require not all.is_empty()
 
   all.sorted_by(candidate => -candidate.score)[0]
-}
-
-// What has to be true of any target that's returned.
-pub spec fn is_safe(hit: Hit, layout: Layout, touch: Touch) -> Bool {
-  layout.exposes(hit.target, hit.point) and match layout.targets[hit.target].kind {
-    :ordinary => true
-    :destructive => is_touching(touch, layout, hit.target)
-    :inert => false
-  }
-}
-
-// A destructive target mustn't be returned while the aim is on another target that could be chosen,
-// unless the finger is wholly on it.
-pub spec fn respects_aim(index: Int, touch: Touch, offset: Offset, layout: Layout) -> Bool {
-  0 <= index < layout.targets.size
-    and if layout.targets[index].kind is :destructive and not is_wholly_on(touch, layout, index) {
-      every other in 0..layout.targets.size {
-        if is_aimed_at(touch, offset, layout, other) { other == index }
-      }
-    }
-}
-
-// Whether the aim is on an exposed part of the target, which isn't inert.
-pub spec fn is_aimed_at(touch: Touch, offset: Offset, layout: Layout, index: Int) -> Bool {
-  layout.exposes(index, aim_of(touch, offset, layout.bounds))
-    and layout.targets[index].kind is not :inert
-}
-
-// Whether the touch is centered on the screen, and all of its contact with the screen is on exposed
-// parts of one target, which isn't inert.
-pub spec fn is_wholly_on(touch: Touch, layout: Layout, index: Int) -> Bool {
-  0 <= index < layout.targets.size
-    and layout.targets[index].kind is not :inert
-    and is_inside(touch.center, layout.bounds)
-    and every point: Point {
-      if is_in_contact(point, touch) and is_inside(point, layout.bounds) {
-        layout.exposes(index, point)
-      }
-    }
-}
-
-// Whether the target is in reach, and the point is as close to the aim as its box allows.
-pub spec fn is_fair(hit: Hit, touch: Touch, offset: Offset, layout: Layout, min_size: Int) -> Bool {
-  reaches(touch, offset, layout, hit.target, min_size)
-    and is_corrected(hit.point, aim_of(touch, offset, layout.bounds), layout, hit.target)
-}
-
-// Whether the touch is centered on the screen, and has the target in reach.
-pub spec fn reaches(
-  touch: Touch,
-  offset: Offset,
-  layout: Layout,
-  index: Int,
-  min_size: Int,
-) -> Bool {
-  is_inside(touch.center, layout.bounds)
-    and is_in_reach(touch, aim_of(touch, offset, layout.bounds), layout, index, min_size)
-}
-
-// Whether an ordinary target is the only one in reach, and the aim isn't on a panel in front of it.
-pub spec fn reaches_only(
-  touch: Touch,
-  offset: Offset,
-  layout: Layout,
-  index: Int,
-  min_size: Int,
-) -> Bool {
-  reaches(touch, offset, layout, index, min_size)
-    and layout.targets[index].kind is :ordinary
-    and not is_behind_panel(aim_of(touch, offset, layout.bounds), layout, index)
-    and every other in 0..layout.targets.size {
-      if other != index { not reaches(touch, offset, layout, other, min_size) }
-    }
 }

@@ -2,20 +2,30 @@
 
 import ./choice {
   Choice, Hit, best_of, best_stays_best, choose, decide, enclosing_target, front_runners,
-  is_aimed_at, is_fair, is_safe, is_wholly_on, reaches, reaches_only, respects_aim,
 }
 import ./enlarge { would_be_enlarged_to, would_grow_to }
 import ./geometry { Length, Point, Rect, bounding_box, is_in_any, is_inside, is_within }
 import ./hosts { has_host, host_of, is_guest_of, sits_on }
 import ./layout { Layout, Patch }
+import ./promises {
+  asks_only_in_doubt, is_aimed_at, is_deliberate, is_wholly_on, offers_aimed_target,
+  offers_only_what_is_reached, offers_only_what_shows, picks_enclosing_target, picks_lone_target,
+  reaches,
+}
 import ./scoring {
-  Candidate, box_under, candidate_for, candidates, is_behind_panel, is_corrected, is_sound,
-  is_touching,
+  Candidate, box_under, candidate_for, candidates, is_behind_panel, is_corrected,
+  is_touched_if_pressed, is_touching,
 }
 import ./touch { Offset, Touch, aim_of, overlaps_any, undo_offset }
 
 pub fn first_try(layout: Layout, touch: Touch, offset: Offset, min_size: Length) -> Choice {
-  claim keeps_the_rules(result, touch, offset, layout, min_size)
+  claim offers_only_what_shows(result, layout)
+  claim picks_enclosing_target(result, touch, layout)
+  claim offers_only_what_is_reached(result, touch, offset, layout, min_size)
+  claim picks_lone_target(result, touch, offset, layout, min_size)
+  claim asks_only_in_doubt(result, layout)
+  claim offers_aimed_target(result, touch, offset, layout)
+  claim if result is :sure(hit) { is_deliberate(hit.target, touch, offset, layout) }
   claim every host in 0..layout.targets.size {
     if gives_way(touch, offset, layout, host, min_size) {
       is_for_guests(result, touch, layout, host)
@@ -48,7 +58,13 @@ pub fn first_try(layout: Layout, touch: Touch, offset: Offset, min_size: Length)
 // Decides a first try as if no hosts were named. It differs from `choose`, which also serves a
 // second try, in asking about a destructive winner that wasn't aimed at.
 pub fn plain_try(layout: Layout, touch: Touch, offset: Offset, min_size: Length) -> Choice {
-  claim keeps_the_rules(result, touch, offset, layout, min_size)
+  claim offers_only_what_shows(result, layout)
+  claim picks_enclosing_target(result, touch, layout)
+  claim offers_only_what_is_reached(result, touch, offset, layout, min_size)
+  claim picks_lone_target(result, touch, offset, layout, min_size)
+  claim asks_only_in_doubt(result, layout)
+  claim offers_aimed_target(result, touch, offset, layout)
+  claim if result is :sure(hit) { is_deliberate(hit.target, touch, offset, layout) }
 
   spec scored = choose(layout, touch, offset, min_size)
   claim if scored is :sure(hit) and not is_deliberate(hit.target, touch, offset, layout) {
@@ -73,7 +89,15 @@ pub fn plain_try(layout: Layout, touch: Touch, offset: Offset, min_size: Length)
 
 // Returns none if hosts make no difference to this touch.
 fn choice_by_hosts(layout: Layout, touch: Touch, offset: Offset, min_size: Length) -> Choice? {
-  claim if result is some(choice) { keeps_the_rules(choice, touch, offset, layout, min_size) }
+  claim if result is some(choice) {
+    offers_only_what_shows(choice, layout)
+      and picks_enclosing_target(choice, touch, layout)
+      and offers_only_what_is_reached(choice, touch, offset, layout, min_size)
+      and picks_lone_target(choice, touch, offset, layout, min_size)
+      and asks_only_in_doubt(choice, layout)
+      and offers_aimed_target(choice, touch, offset, layout)
+  }
+
   claim (result is not none) == hosts_matter(touch, offset, layout, min_size)
   claim if result is some(choice) {
     every index in 0..layout.targets.size {
@@ -241,7 +265,8 @@ fn choose_among_guests(
     spec last = contenders.size - 1
     last > 0
       and contenders[last].target == host
-      and is_sound(contenders[last], layout, touch)
+      and layout.is_choosable_at(host, contenders[last].point)
+      and is_touched_if_pressed(contenders[last], touch, layout)
       and is_corrected(contenders[last].point, aim, layout, host)
       and every at in 0..last {
         is_among(contenders[at].target, contenders[at].point, guests, aim, layout)
@@ -303,16 +328,6 @@ spec fn is_among(target: Int, point: Point, patches: [Patch], aim: Point, layout
   layout.exposes(target, point)
     and is_corrected(point, aim, layout, target)
     and any patch in patches { patch.owner == target }
-}
-
-// A first try mustn't return a destructive target unless the finger is wholly on it, or touches it
-// with the aim on it.
-pub spec fn is_deliberate(index: Int, touch: Touch, offset: Offset, layout: Layout) -> Bool {
-  0 <= index < layout.targets.size
-    and if layout.targets[index].kind is :destructive {
-      is_wholly_on(touch, layout, index)
-        or (is_touching(touch, layout, index) and is_aimed_at(touch, offset, layout, index))
-    }
 }
 
 // Whether either rule for hosts applies to this touch.
@@ -410,46 +425,4 @@ spec fn holds_exposed_target(rect: Rect, layout: Layout, index: Int) -> Bool {
   every point: Point {
     if layout.exposes(index, point) { is_inside(point, rect) }
   }
-}
-
-// What any first try promises, which hosts mustn't undo.
-pub spec fn keeps_the_rules(
-  choice: Choice,
-  touch: Touch,
-  offset: Offset,
-  layout: Layout,
-  min_size: Int,
-) -> Bool {
-  (every index in 0..layout.targets.size {
-    if is_wholly_on(touch, layout, index) or reaches_only(touch, offset, layout, index, min_size) {
-      choice is :sure(hit) and hit.target == index
-    }
-  })
-    and match choice {
-      :nothing => true
-      :sure(hit) => is_safe(hit, layout, touch)
-        and respects_aim(hit.target, touch, offset, layout)
-        and is_deliberate(hit.target, touch, offset, layout)
-        and is_fair(hit, touch, offset, layout, min_size)
-      :unsure(contenders) => (every contender in contenders {
-        is_sound(contender, layout, touch)
-          and is_fair(
-            Hit { target: contender.target, point: contender.point },
-            touch,
-            offset,
-            layout,
-            min_size,
-          )
-      })
-        and (any contender in contenders {
-          contender.target != contenders[0].target
-            or layout.targets[contender.target].kind is :destructive
-        })
-        and every index in 0..layout.targets.size {
-          if layout.targets[contenders[0].target].kind is :destructive
-              and is_aimed_at(touch, offset, layout, index) {
-            any contender in contenders { contender.target == index }
-          }
-        }
-    }
 }

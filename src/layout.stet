@@ -197,6 +197,11 @@ pub spec fn Layout.exposes(self, index: Int, point: Point) -> Bool {
   is_exposed(point, @bounds, @targets, index)
 }
 
+// A hit has to meet this, which keeps rule 1 in NOTES.md.
+pub spec fn Layout.is_choosable_at(self, index: Int, point: Point) -> Bool {
+  @exposes(index, point) and @targets[index].kind is not :inert
+}
+
 // Whether this is the one target that's exposed at the point, or none if no target is.
 pub spec fn Layout.shows(self, target: Size?, point: Point) -> Bool {
   (if target is some(index) { @exposes(index, point) }) and every index in 0..@targets.size {

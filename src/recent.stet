@@ -1,10 +1,10 @@
 // Lets the target that the last tap chose settle a first try that would open a magnifier.
 
-import ./choice { Choice, Hit, is_fair, is_safe }
-import ./first_try { keeps_the_rules }
+import ./choice { Choice, Hit }
 import ./geometry { Length, Point, is_inside }
 import ./layout { Layout }
 import ./magnifier { magnify }
+import ./promises { is_reached_and_corrected, offers_only_what_is_reached, offers_only_what_shows }
 import ./scoring { Candidate, candidates, is_corrected }
 import ./touch { Offset, Touch, undo_offset }
 
@@ -18,11 +18,12 @@ pub fn settle(
   offset: Offset,
   min_size: Length,
 ) -> Hit? {
-  proved require keeps_the_rules(choice, touch, offset, layout, min_size)
+  proved require offers_only_what_shows(choice, layout)
+  proved require offers_only_what_is_reached(choice, touch, offset, layout, min_size)
   claim if result is some(hit) {
     hit.target == recent
-      and is_safe(hit, layout, touch)
-      and is_fair(hit, touch, offset, layout, min_size)
+      and layout.is_choosable_at(hit.target, hit.point)
+      and is_reached_and_corrected(hit, touch, offset, layout, min_size)
   }
 
   claim (result is not none)

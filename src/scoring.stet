@@ -51,7 +51,8 @@ pub fn candidates(
   min_size: Length,
 ) -> List<Candidate> {
   proved require layout.shows(under_aim, aim)
-  claim every candidate in result { is_sound(candidate, layout, touch) }
+  claim every candidate in result { layout.is_choosable_at(candidate.target, candidate.point) }
+  claim every candidate in result { is_touched_if_pressed(candidate, touch, layout) }
   claim every candidate in result { is_in_reach(touch, aim, layout, candidate.target, min_size) }
   claim every candidate in result { is_corrected(candidate.point, aim, layout, candidate.target) }
 
@@ -183,10 +184,8 @@ fn remoteness(point: Point, touch: Touch) -> Positive {
   (halves * F64(scale)).to_int_clamped(1, Int.max_value())  // It's always from 2^30 to 2^63.
 }
 
-pub spec fn is_sound(candidate: Candidate, layout: Layout, touch: Touch) -> Bool {
-  layout.exposes(candidate.target, candidate.point)
-    and layout.targets[candidate.target].kind is not :inert
-    and if candidate.is_pressed { is_touching(touch, layout, candidate.target) }
+pub spec fn is_touched_if_pressed(candidate: Candidate, touch: Touch, layout: Layout) -> Bool {
+  if candidate.is_pressed { is_touching(touch, layout, candidate.target) }
 }
 
 // Whether the point is in one of the target's boxes, and nothing exposed of that box is closer to

@@ -1,11 +1,14 @@
 // Decides a touch on a magnifier. What the view shows is laid out as a screen of its own, so the
 // finger, the offset and the minimum size all keep their real sizes.
 
-import ./choice { Hit, choose, is_fair, is_safe, is_wholly_on, reaches_only, respects_aim }
-import ./geometry { Length, Point, Rect, is_in_any, is_inside }
+import ./choice { Hit, choose }
+import ./geometry { Length, Point, Rect, is_inside }
 import ./layout { Layout, window_of }
 import ./magnifier { Magnifier }
-import ./target { Target, is_drawn_at, is_exposed, is_over }
+import ./promises {
+  is_reached_and_corrected, is_touched_if_destructive, is_wholly_on, reaches_only, respects_aim,
+}
+import ./target { Target, is_drawn_at }
 import ./touch { Offset, Touch, is_in_contact }
 
 pub fn second_try(
@@ -16,7 +19,12 @@ pub fn second_try(
   min_size: Length,
 ) -> Hit? {
   claim if not is_inside(touch.center, magnifier.view) { result is none }
-  claim if result is some(hit) { is_safe_in_view(hit, layout, magnifier, touch) }
+  claim if result is some(hit) { layout.is_choosable_at(hit.target, hit.point) }
+  claim if result is some(hit) { is_inside(hit.point, magnifier.region) }
+  claim if result is some(hit) {
+    is_image_touched_if_destructive(hit, layout, magnifier, touch)
+  }
+
   claim if result is some(hit) { is_no_surprise(hit, layout, magnifier, touch) }
   claim every index in 0..layout.targets.size {
     if is_wholly_on_image(touch, layout, magnifier, index) {
@@ -29,7 +37,14 @@ pub fn second_try(
   }
 
   claim if result is some(hit) {
-    is_fair_in_view(hit, touch, offset, magnified(layout, magnifier), magnifier, min_size)
+    is_reached_and_corrected_in_view(
+      hit,
+      touch,
+      offset,
+      magnified(layout, magnifier),
+      magnifier,
+      min_size,
+    )
   }
 
   claim every index in 0..layout.targets.size {
@@ -53,13 +68,17 @@ pub fn second_try(
 
 // There's no third try, so the best candidate wins a close call, unless it's destructive.
 fn final_choice(layout: Layout, touch: Touch, offset: Offset, min_size: Length) -> Hit? {
-  claim if result is some(hit) { is_safe(hit, layout, touch) }
+  claim if result is some(hit) { layout.is_choosable_at(hit.target, hit.point) }
+  claim if result is some(hit) { is_touched_if_destructive(hit.target, touch, layout) }
   claim if result is some(hit) { respects_aim(hit.target, touch, offset, layout) }
   claim every index in 0..layout.targets.size {
     if is_wholly_on(touch, layout, index) { result is some(hit) and hit.target == index }
   }
 
-  claim if result is some(hit) { is_fair(hit, touch, offset, layout, min_size) }
+  claim if result is some(hit) {
+    is_reached_and_corrected(hit, touch, offset, layout, min_size)
+  }
+
   claim every index in 0..layout.targets.size {
     if reaches_only(touch, offset, layout, index, min_size) {
       result is some(hit) and hit.target == index
@@ -123,21 +142,23 @@ pub spec fn is_shown_at(spot: Point, layout: Layout, magnifier: Magnifier, index
   magnifier.to_screen(spot) is some(point) and layout.exposes(index, point)
 }
 
-// What has to be true of any target that a second try returns.
-pub spec fn is_safe_in_view(hit: Hit, layout: Layout, magnifier: Magnifier, touch: Touch) -> Bool {
-  layout.exposes(hit.target, hit.point)
-    and is_inside(hit.point, magnifier.region)
-    and match layout.targets[hit.target].kind {
-      :ordinary => true
-      :destructive => any spot: Point {
+// Part of rule 4 in NOTES.md: the finger has to touch what the view shows of a destructive target.
+pub spec fn is_image_touched_if_destructive(
+  hit: Hit,
+  layout: Layout,
+  magnifier: Magnifier,
+  touch: Touch,
+) -> Bool {
+  hit.target < layout.targets.size
+    and if layout.targets[hit.target].kind is :destructive {
+      any spot: Point {
         is_shown_at(spot, layout, magnifier, hit.target) and is_in_contact(spot, touch)
       }
-      :inert => false
     }
 }
 
-// A destructive target has to be one that the magnifier asked about, or else the very one that the
-// finger is centered on.
+// Part of rule 4: a destructive target has to be one that the magnifier asked about, or else the
+// very one that the finger is centered on.
 pub spec fn is_no_surprise(hit: Hit, layout: Layout, magnifier: Magnifier, touch: Touch) -> Bool {
   hit.target < layout.targets.size
     and if layout.targets[hit.target].kind is :destructive {
@@ -147,7 +168,7 @@ pub spec fn is_no_surprise(hit: Hit, layout: Layout, magnifier: Magnifier, touch
 }
 
 // Whether the hit is shown at a spot that would be a fair hit on the magnified image.
-pub spec fn is_fair_in_view(
+pub spec fn is_reached_and_corrected_in_view(
   hit: Hit,
   touch: Touch,
   offset: Offset,
@@ -157,7 +178,7 @@ pub spec fn is_fair_in_view(
 ) -> Bool {
   any spot: Point {
     magnifier.to_screen(spot) == hit.point
-      and is_fair(Hit { ..hit, point: spot }, touch, offset, image, min_size)
+      and is_reached_and_corrected(Hit { ..hit, point: spot }, touch, offset, image, min_size)
   }
 }
 
