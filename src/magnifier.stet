@@ -60,6 +60,13 @@ fn Magnifier.view_y(self, y: Coordinate) -> Coordinate {
 // A stretch of one axis, which has `from` but not `to`.
 data Span { from: Coordinate, to: Coordinate }
 
+// Whether `magnify` would return a magnifier for these contenders.
+pub fn can_magnify(contenders: [Candidate], bounds: Rect) -> Bool {
+  proved require every contender in contenders { is_inside(contender.point, bounds) }
+
+  not contenders.is_empty() and fits_doubled(area_of(contenders, bounds), bounds)
+}
+
 // Returns none if the contenders are spread over more than half of the screen's width or height,
 // since they can't then be shown at even twice the size.
 pub fn magnify(
@@ -90,6 +97,7 @@ pub fn magnify(
   claim if result is some(magnifier) { magnifier.contenders[0] == contenders[0].target }
 
   // It only gives up if it has to.
+  claim (result is not none) == can_magnify(contenders, bounds)
   claim every area: Rect {
     if not contenders.is_empty()
         and (every contender in contenders { is_inside(contender.point, area) })
@@ -104,12 +112,9 @@ pub fn magnify(
   }
 
   thinnest = try contenders.map(contender => contender.thickness).min()
-  needed = bounding_box(contenders.map(contender => cell_at(contender.point, bounds)))
+  needed = area_of(contenders, bounds)
+  if not fits_doubled(needed, bounds) { return none }
   zoom = zoom_for(thinnest, needed, bounds, radius, min_size)
-  if needed.width() > bounds.width() / zoom or needed.height() > bounds.height() / zoom {
-    return none
-  }
-
   context = max(radius, min_size)
   (region_x, view_x) = place(across(needed), across(bounds), context, zoom)
   (region_y, view_y) = place(down(needed), down(bounds), context, zoom)
@@ -119,6 +124,17 @@ pub fn magnify(
     zoom,
     contenders: targets_of(contenders),
   }
+}
+
+// Returns the smallest rectangle that has each contender's point.
+fn area_of(contenders: [Candidate], bounds: Rect) -> Rect {
+  proved require every contender in contenders { is_inside(contender.point, bounds) }
+
+  bounding_box(contenders.map(contender => cell_at(contender.point, bounds)))
+}
+
+fn fits_doubled(area: Rect, bounds: Rect) -> Bool {
+  area.width() <= bounds.width() / 2 and area.height() <= bounds.height() / 2
 }
 
 // Enough to make the thinnest contender fit the finger, if a finger's room around them still shows.

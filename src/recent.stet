@@ -3,7 +3,7 @@
 import ./choice { Choice, Hit }
 import ./geometry { Length, Point, is_inside }
 import ./layout { Layout }
-import ./magnifier { magnify }
+import ./magnifier { can_magnify, magnify }
 import ./promises { is_reached_and_corrected, offers_only_what_is_reached, offers_only_what_shows }
 import ./scoring { Candidate, candidates, is_corrected }
 import ./touch { Offset, Touch, undo_offset }
@@ -33,7 +33,7 @@ pub fn settle(
   :unsure(contenders) = choice else return none
   listed = try contenders.first_where(contender => contender.target == recent)
   if layout.targets[listed.target].kind is :destructive { return none }
-  if magnify(contenders, layout.bounds, touch.radius, min_size) is none { return none }
+  if not can_magnify(contenders, layout.bounds) { return none }
   aim = undo_offset(touch, offset, layout.bounds)
   Hit { target: listed.target, point: best_box(listed, layout, touch, aim, min_size).point }
 }
