@@ -8,12 +8,12 @@ pub module
 must not panic
 
 import ./src/choice { Choice, choose }
-import ./src/first_try {
-  first_try, gives_way, hosts_matter, is_favored, is_near_middle, is_touched_guest, plain_try,
-}
+import ./src/first_try { first_try, plain_try }
 import ./src/geometry { is_in_any, is_inside, is_within }
 import ./src/habit { is_modest, is_toward_slip, learn }
-import ./src/hosts { has_host, sits_on }
+import ./src/hosts {
+  gives_way, has_host, hosts_matter, is_favored, is_near_middle, is_touched_guest, sits_on,
+}
 import ./src/layout { Layout }
 import ./src/magnifier { magnify }
 import ./src/promises {

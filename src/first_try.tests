@@ -3,8 +3,9 @@
 // scores from screens that name no hosts.
 import random
 
+import ./choice { Hit }
 import ./enlarge { is_in_margin }
-import ./geometry { Rect }
+import ./geometry { Point }
 import ./scenes { nested_targets, painted, points_of, small_screen, without_hosts }
 import ./scoring { Candidate }
 import ./target { Target }

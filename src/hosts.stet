@@ -1,8 +1,187 @@
 // Works out which targets sit on which. A target is a guest of the host that it names, and of that
 // one's hosts too.
 
-import ./layout { is_in_front }
+import ./choice { Choice, Hit, best_of, best_stays_best, front_runners }
+import ./enlarge { would_be_enlarged_to, would_grow_to }
+import ./geometry { Length, Point, Rect, bounding_box, is_in_any, is_inside, is_within }
+import ./layout { Layout, Patch, is_in_front }
+import ./promises { is_aimed_at, is_wholly_on }
+import ./scoring {
+  Candidate, box_under, candidate_for, candidates, is_behind_panel, is_corrected,
+  is_touched_if_pressed, is_touching,
+}
 import ./target { Target, is_over }
+import ./touch { Offset, Touch, aim_of, overlaps_any }
+
+pub fn all_but_hosts(all: [Candidate], layout: Layout, guest: Size) -> List<Candidate> {
+  proved require guest < layout.targets.size
+  proved require every candidate in all { candidate.target < layout.targets.size }
+  claim every rest in result {
+    not sits_on(layout.targets, guest, rest.target)
+      and any candidate in all { identical(candidate, rest) }
+  }
+
+  claim every candidate in all {
+    sits_on(layout.targets, guest, candidate.target)
+      or any rest in result { identical(candidate, rest) }
+  }
+
+  claim if not all.is_empty() and not sits_on(layout.targets, guest, best_of(all).target) {
+    not result.is_empty() and identical(best_of(result), best_of(all))
+  }
+
+  proof best_stays_best(all, candidate => not sits_on(layout.targets, guest, candidate.target))
+  kept = all.filter(candidate => not is_guest_of(layout.targets, guest, candidate.target))
+  prove identical(
+    kept,
+    all.filter(candidate => not sits_on(layout.targets, guest, candidate.target)),
+  )
+  kept
+}
+
+// Returns the targets that have a host, and that the finger really touches.
+pub fn touched_guests(layout: Layout, touch: Touch) -> Set<Size> {
+  claim every index: Size {
+    result.has(index) == (has_host(layout.targets, index) and is_touching(touch, layout, index))
+  }
+
+  var touched = Set<Size>()
+  for at, patch in layout.patches {
+    invariant every index: Size {
+      touched.has(index)
+        == (has_host(layout.targets, index) and any i in 0..at {
+          layout.patches[i].owner == index and overlaps_any(touch, layout.patches[i].parts)
+        })
+    }
+
+    if host_of(layout.targets, patch.owner) is not none and overlaps_any(touch, patch.parts) {
+      touched.add(patch.owner)
+    }
+  }
+
+  touched
+}
+
+// Returns the patches of the host's own guests among these. A guest competes with all its boxes, as
+// any target does.
+pub fn patches_on(host: Size, guests: Set<Size>, layout: Layout) -> List<Patch> {
+  proved require host < layout.targets.size
+  claim every patch in result {
+    layout.patches.has(patch)
+      and guests.has(patch.owner)
+      and sits_on(layout.targets, patch.owner, host)
+  }
+
+  claim every patch in layout.patches {
+    if guests.has(patch.owner) and sits_on(layout.targets, patch.owner, host) { result.has(patch) }
+  }
+
+  layout.patches.filter(patch => {
+    guests.has(patch.owner) and is_guest_of(layout.targets, patch.owner, host)
+  })
+}
+
+// A host keeps its middle, or a short chip would be swallowed by the margin of its cross.
+pub fn is_kept_by_host(aim: Point, layout: Layout, host: Size, min_size: Length) -> Bool {
+  proved require layout.exposes(host, aim)
+  claim result == is_near_middle(aim, layout, host, min_size)
+
+  parts = layout.exposed_parts(host)
+  extent = bounding_box(parts)
+  prove is_in_any(aim, parts)
+  prove every part in parts {
+    part.is_empty()
+      or (is_in_any(Point { x: part.left, y: part.top }, parts)
+        and is_in_any(Point { x: part.right - 1, y: part.bottom - 1 }, parts))
+  }
+
+  prove every outer: Rect {
+    if holds_exposed_target(outer, layout, host) { is_within(extent, outer) }
+  }
+
+  (aim.x - (extent.left + extent.width() / 2)).abs() <= min_size / 4
+    and (aim.y - (extent.top + extent.height() / 2)).abs() <= min_size / 4
+}
+
+// Decides among the guests of the host that's under the aim, as if that host were inert.
+pub fn choose_among_guests(
+  host: Size,
+  guests: [Patch],
+  layout: Layout,
+  touch: Touch,
+  aim: Point,
+  min_size: Length,
+) -> Choice {
+  proved require layout.exposes(host, aim), layout.targets[host].kind is not :inert
+  proved require every patch in guests { layout.patches.has(patch) }
+  proved require guests.any(patch => would_grow_to(aim, layout, patch, min_size))
+  claim result is not :nothing
+  claim if result is :sure(hit) {
+    is_among(hit.target, hit.point, guests, aim, layout)
+      and layout.targets[hit.target].kind is :ordinary
+  }
+
+  claim if result is :unsure(contenders) {
+    spec last = contenders.size - 1
+    last > 0
+      and contenders[last].target == host
+      and layout.is_choosable_at(host, contenders[last].point)
+      and is_touched_if_pressed(contenders[last], touch, layout)
+      and is_corrected(contenders[last].point, aim, layout, host)
+      and every at in 0..last {
+        is_among(contenders[at].target, contenders[at].point, guests, aim, layout)
+      }
+  }
+
+  runners = front_runners(guest_candidates(host, guests, layout, touch, aim, min_size))
+  best = runners.first() else never
+  has_rival = runners.any(other => other.target != best.target)
+  if not has_rival and layout.targets[best.target].kind is :ordinary {
+    return :sure(Hit { target: best.target, point: best.point })
+  }
+
+  host_box = box_under(aim, candidates(layout, touch, aim, host, min_size)) else never
+  :unsure(runners + [host_box])
+}
+
+// Scores these patches as if the host that's under the aim were free space.
+fn guest_candidates(
+  host: Size,
+  guests: [Patch],
+  layout: Layout,
+  touch: Touch,
+  aim: Point,
+  min_size: Length,
+) -> List<Candidate> {
+  proved require layout.exposes(host, aim)
+  proved require every patch in guests { layout.patches.has(patch) }
+  claim every candidate in result {
+    is_among(candidate.target, candidate.point, guests, aim, layout)
+      and if candidate.is_pressed { is_touching(touch, layout, candidate.target) }
+  }
+
+  claim every patch in guests {
+    if would_grow_to(aim, layout, patch, min_size)
+        and not is_behind_panel(aim, layout, patch.owner) {
+      not result.is_empty()
+    }
+  }
+
+  var found = List<Candidate>()
+  for at, patch in guests {
+    invariant every i in 0..at {
+      if would_grow_to(aim, layout, guests[i], min_size)
+          and not is_behind_panel(aim, layout, guests[i].owner) {
+        not found.is_empty()
+      }
+    }
+
+    is_enlarged = would_grow_to(aim, layout, patch, min_size)
+    found.push(candidate_for(patch, is_enlarged, host, layout, touch, aim) else continue)
+  }
+
+  found
+}
 
 // Returns the host that a target names, or none if that name is ignored.
 pub fn host_of(targets: [Target], guest: Size) -> Size? {
@@ -28,6 +207,110 @@ pub fn is_guest_of(targets: [Target], guest: Size, host: Size) -> Bool {
   }
 
   false
+}
+
+// Whether either rule for hosts applies to this touch.
+pub spec fn hosts_matter(touch: Touch, offset: Offset, layout: Layout, min_size: Int) -> Bool {
+  any index in 0..layout.targets.size {
+    gives_way(touch, offset, layout, index, min_size)
+      or is_favored(touch, offset, layout, index, min_size)
+  }
+}
+
+// Whether the aim is on the host, away from its middle, and in the would-be margin of a guest that
+// the finger touches.
+pub spec fn gives_way(
+  touch: Touch,
+  offset: Offset,
+  layout: Layout,
+  host: Int,
+  min_size: Int,
+) -> Bool {
+  aim = aim_of(touch, offset, layout.bounds)
+  is_in_doubt(touch, layout)
+    and layout.exposes(host, aim)
+    and not is_near_middle(aim, layout, host, min_size)
+    and any guest in 0..layout.targets.size {
+      is_touched_guest(touch, layout, guest, host)
+        and would_be_enlarged_to(aim, layout, guest, min_size)
+    }
+}
+
+// Whether the aim is on an ordinary guest that the finger touches, and that doesn't give way
+// itself.
+pub spec fn is_favored(
+  touch: Touch,
+  offset: Offset,
+  layout: Layout,
+  guest: Int,
+  min_size: Int,
+) -> Bool {
+  is_in_doubt(touch, layout)
+    and is_aimed_at(touch, offset, layout, guest)
+    and has_host(layout.targets, guest)
+    and layout.targets[guest].kind is :ordinary
+    and is_touching(touch, layout, guest)
+    and not gives_way(touch, offset, layout, guest, min_size)
+}
+
+// Whether the choice is an ordinary guest that's touched, or a question about the host and such
+// guests of either kind.
+pub spec fn is_for_guests(choice: Choice, touch: Touch, layout: Layout, host: Int) -> Bool {
+  match choice {
+    :nothing => false
+    :sure(hit) => is_touched_guest(touch, layout, hit.target, host)
+      and layout.targets[hit.target].kind is :ordinary
+    :unsure(contenders) => (any contender in contenders { contender.target == host })
+      and every contender in contenders {
+        contender.target == host or is_touched_guest(touch, layout, contender.target, host)
+      }
+  }
+}
+
+pub spec fn leaves_out_hosts(choice: Choice, layout: Layout, guest: Int) -> Bool {
+  match choice {
+    :nothing => false
+    :sure(hit) => not sits_on(layout.targets, guest, hit.target)
+    :unsure(contenders) => every contender in contenders {
+      not sits_on(layout.targets, guest, contender.target)
+    }
+  }
+}
+
+// Whether the touch is centered on the screen, and isn't wholly on one target.
+spec fn is_in_doubt(touch: Touch, layout: Layout) -> Bool {
+  is_inside(touch.center, layout.bounds)
+    and every index in 0..layout.targets.size { not is_wholly_on(touch, layout, index) }
+}
+
+pub spec fn is_touched_guest(touch: Touch, layout: Layout, guest: Int, host: Int) -> Bool {
+  sits_on(layout.targets, guest, host) and is_touching(touch, layout, guest)
+}
+
+// Whether the point is within a quarter of the minimum size of the middle of the smallest rectangle
+// that holds all that's exposed of the target.
+pub spec fn is_near_middle(point: Point, layout: Layout, index: Int, min_size: Int) -> Bool {
+  any extent: Rect {
+    holds_exposed_target(extent, layout, index)
+      and (every outer: Rect {
+        if holds_exposed_target(outer, layout, index) { is_within(extent, outer) }
+      })
+      and -min_size <= 4 * (point.x - extent.left - (extent.right - extent.left) / 2) <= min_size
+      and -min_size <= 4 * (point.y - extent.top - (extent.bottom - extent.top) / 2) <= min_size
+  }
+}
+
+spec fn holds_exposed_target(rect: Rect, layout: Layout, index: Int) -> Bool {
+  every point: Point {
+    if layout.exposes(index, point) { is_inside(point, rect) }
+  }
+}
+
+// Whether the target has one of these patches, and the point is a corrected point of it.
+spec fn is_among(target: Int, point: Point, patches: [Patch], aim: Point, layout: Layout) -> Bool {
+  layout.exposes(target, point)
+    and is_corrected(point, aim, layout, target)
+    and any patch in patches { patch.owner == target }
 }
 
 // Whether the target gives a name that isn't ignored.
