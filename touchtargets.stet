@@ -8,7 +8,7 @@ pub module
 must not panic
 
 import ./src/choice { Choice, choose }
-import ./src/first_try { first_try, plain_try }
+import ./src/first_try { first_try, choice_ignoring_hosts }
 import ./src/geometry { is_in_any, is_inside, is_within }
 import ./src/habit { is_modest, is_toward_slip, learn }
 import ./src/hosts {
@@ -151,7 +151,7 @@ pub fn Screen.resolve(
     }
   }
 
-  // These compare the answer with that of `plain_try`, which takes no account of hosts.
+  // These compare the answer with that of `choice_ignoring_hosts`, which takes no account of hosts.
   spec plain = @plain_answer(touch, offset, recent)
   claim hosts_matter(touch, offset, @layout, @min_size) or identical(result, plain)
 
@@ -198,9 +198,10 @@ pub fn Screen.resolve(
   @outcome_of(choice, touch)
 }
 
-// The answer of `plain_try`, which a recent target may settle. Only the claims above call this.
+// The answer of `choice_ignoring_hosts`, which a recent target may settle. Only the claims above
+// call this.
 fn Screen.plain_answer(self, touch: Touch, offset: Offset, recent: Int?) -> Outcome {
-  choice = plain_try(@layout, touch, offset, @min_size)
+  choice = choice_ignoring_hosts(@layout, touch, offset, @min_size)
   if recent is some(index)
       and settle(index, choice, @layout, touch, offset, @min_size) is some(hit) {
     return :hit(hit)

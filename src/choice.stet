@@ -10,7 +10,7 @@ import ./promises {
   respects_aim,
 }
 import ./scoring { Candidate, box_under, candidates }
-import ./touch { Offset, Touch, is_in_contact, overlaps_any, undo_offset }
+import ./touch { Offset, Touch, aim_of, is_in_contact, overlaps_any, undo_offset }
 
 // A candidate can't be told apart from the best one if it has this share of its score.
 const rival_percent = 70
@@ -21,7 +21,8 @@ pub data Hit { target: Size, point: Point }
 // When it's unsure, the contenders come best first.
 pub type Choice = sure(Hit) | unsure(List<Candidate>) | nothing
 
-// This takes no account of hosts. `first_try` does, and a second try mustn't.
+// Decides a touch by its contact and the scores alone, as a second try does. `first_try` takes the
+// same steps, with rules of its own between them.
 pub fn choose(layout: Layout, touch: Touch, offset: Offset, min_size: Length) -> Choice {
   claim offers_only_what_shows(result, layout)
   claim picks_enclosing_target(result, touch, layout)
@@ -32,7 +33,7 @@ pub fn choose(layout: Layout, touch: Touch, offset: Offset, min_size: Length) ->
   claim if result is :sure(hit) { is_touched_if_destructive(hit.target, touch, layout) }
   claim if result is :sure(hit) { respects_aim(hit.target, touch, offset, layout) }
   claim if is_inside(touch.center, layout.bounds) and enclosing_target(layout, touch) is none {
-    spec at = undo_offset(touch, offset, layout.bounds)
+    spec at = aim_of(touch, offset, layout.bounds)
     identical(
       result,
       decide(candidates(layout, touch, at, layout.target_at(at), min_size), layout, at),
@@ -41,11 +42,7 @@ pub fn choose(layout: Layout, touch: Touch, offset: Offset, min_size: Length) ->
 
   if not layout.bounds.has(touch.center) { return :nothing }
   aim = undo_offset(touch, offset, layout.bounds)
-  if enclosing_target(layout, touch) is some(target) {
-    point = nearest_in(layout.exposed_parts(target), aim) else never
-    return :sure(Hit { target, point })
-  }
-
+  if enclosed_hit(layout, touch, aim) is some(hit) { return :sure(hit) }
   decide(candidates(layout, touch, aim, layout.target_at(aim), min_size), layout, aim)
 }
 
@@ -53,6 +50,7 @@ pub fn choose(layout: Layout, touch: Touch, offset: Offset, min_size: Length) ->
 pub fn decide(all: [Candidate], layout: Layout, aim: Point) -> Choice {
   proved require every candidate in all { candidate.target < layout.targets.size }
   claim (result is :nothing) == all.is_empty()
+  claim is_drawn_from(result, all)
   claim if result is :sure(hit) {
     hit.target == best_of(all).target and hit.point == best_of(all).point
   }
@@ -78,12 +76,6 @@ pub fn decide(all: [Candidate], layout: Layout, aim: Point) -> Choice {
   }
 
   claim if result is :unsure(contenders) {
-    every contender in contenders {
-      any candidate in all { identical(candidate, contender) }
-    }
-  }
-
-  claim if result is :unsure(contenders) {
     any contender in contenders {
       contender.target != contenders[0].target
         or layout.targets[contender.target].kind is :destructive
@@ -100,16 +92,30 @@ pub fn decide(all: [Candidate], layout: Layout, aim: Point) -> Choice {
 
   contenders = contenders_among(all, layout, aim)
   best = contenders.first() else return :nothing
-  has_rival = contenders.any(other => other.target != best.target)
-  if has_rival or (layout.targets[best.target].kind is :destructive and not best.is_pressed) {
-    return :unsure(contenders)
-  }
+  if is_close_call(contenders, layout) { :unsure(contenders) } else { :sure(hit_of(best)) }
+}
 
-  :sure(Hit { target: best.target, point: best.point })
+// Whether the best contender has a rival, or is destructive and isn't pressed.
+pub fn is_close_call(contenders: [Candidate], layout: Layout) -> Bool {
+  proved require not contenders.is_empty(), contenders[0].target < layout.targets.size
+
+  best = contenders[0]
+  contenders.any(other => other.target != best.target)
+    or (layout.targets[best.target].kind is :destructive and not best.is_pressed)
+}
+
+pub fn hit_of(candidate: Candidate) -> Hit {
+  Hit { target: candidate.target, point: candidate.point }
+}
+
+// Returns a hit on the target that the finger is wholly on, wherever the aim is.
+pub fn enclosed_hit(layout: Layout, touch: Touch, aim: Point) -> Hit? {
+  target = try enclosing_target(layout, touch)
+  Hit { target, point: nearest_in(layout.exposed_parts(target), aim) else never }
 }
 
 // Returns the target that has all of the contact, leaving aside any that's off the screen.
-pub fn enclosing_target(layout: Layout, touch: Touch) -> Size? {
+fn enclosing_target(layout: Layout, touch: Touch) -> Size? {
   claim if result is some(index) {
     layout.exposes(index, touch.center) and is_wholly_on(touch, layout, index)
   }
@@ -152,7 +158,7 @@ fn spills_over(touch: Touch, parts: [Rect], bounds: Rect) -> Bool {
 
 // Returns the front runners. If a destructive target leads, the target under the aim is in doubt
 // too, however low it scores.
-fn contenders_among(all: [Candidate], layout: Layout, aim: Point) -> List<Candidate> {
+pub fn contenders_among(all: [Candidate], layout: Layout, aim: Point) -> List<Candidate> {
   proved require every candidate in all { candidate.target < layout.targets.size }
 
   runners = front_runners(all)
@@ -191,4 +197,17 @@ pub spec fn best_of(all: [Candidate]) -> Candidate {
   require not all.is_empty()
 
   all.sorted_by(candidate => -candidate.score)[0]
+}
+
+// Whether the hit, or each contender, is one of these candidates.
+pub spec fn is_drawn_from(choice: Choice, all: [Candidate]) -> Bool {
+  match choice {
+    :nothing => true
+    :sure(hit) => any candidate in all {
+      candidate.target == hit.target and candidate.point == hit.point
+    }
+    :unsure(contenders) => every contender in contenders {
+      any candidate in all { identical(candidate, contender) }
+    }
+  }
 }

@@ -1,21 +1,30 @@
 // Decides a touch on the unmagnified screen, which is the only place where hosts matter.
 
-import ./choice { Choice, choose, decide, enclosing_target, front_runners }
-import ./enlarge { would_be_enlarged_to, would_grow_to }
-import ./geometry { Length }
+part proofs/first_try
+
+import ./choice {
+  Choice, best_of, choose, contenders_among, decide, enclosed_hit, hit_of, is_close_call,
+  is_drawn_from,
+}
+import ./geometry { Length, Point }
 import ./hosts {
-  all_but_hosts, choose_among_guests, gives_way, hosts_matter, is_favored, is_for_guests,
-  is_kept_by_host, is_near_middle, is_touched_guest, leaves_out_hosts, patches_on, touched_guests,
+  after_hosts_stand_aside, choose_near_miss, gives_way, hosts_go_by_the_aim, hosts_matter,
+  is_favored, is_for_guests, is_near_middle, leaves_out_hosts, touched_guests,
 }
 import ./layout { Layout }
 import ./promises {
-  asks_only_in_doubt, is_aimed_at, is_deliberate, is_wholly_on, offers_aimed_target,
-  offers_only_what_is_reached, offers_only_what_shows, picks_enclosing_target, picks_lone_target,
-  reaches,
+  asks_only_in_doubt, is_aimed_at, is_deliberate, offers_aimed_target, offers_only_what_is_reached,
+  offers_only_what_shows, picks_enclosing_target, picks_lone_target,
 }
-import ./scoring { candidates }
+import ./scoring { Candidate, candidates }
 import ./touch { Offset, Touch, aim_of, undo_offset }
 
+// These are the steps, in order:
+// 1. A touch that's centered off the screen misses.
+// 2. A finger that's wholly on a target gets it.
+// 3. A host gives way to a near miss of its guests, and then only they compete.
+// 4. The hosts of a guest that's aimed at stand aside.
+// 5. The scores decide among the rest, but a destructive target has to be aimed at.
 pub fn first_try(layout: Layout, touch: Touch, offset: Offset, min_size: Length) -> Choice {
   claim offers_only_what_shows(result, layout)
   claim picks_enclosing_target(result, touch, layout)
@@ -36,7 +45,7 @@ pub fn first_try(layout: Layout, touch: Touch, offset: Offset, min_size: Length)
     }
   }
 
-  spec plain = plain_try(layout, touch, offset, min_size)
+  spec plain = choice_ignoring_hosts(layout, touch, offset, min_size)
   claim hosts_matter(touch, offset, layout, min_size) or identical(result, plain)
   claim if result is :sure(hit) and layout.targets[hit.target].kind is :destructive {
     identical(result, plain)
@@ -50,103 +59,65 @@ pub fn first_try(layout: Layout, touch: Touch, offset: Offset, min_size: Length)
     }
   }
 
-  choice_by_hosts(layout, touch, offset, min_size) else plain_try(layout, touch, offset, min_size)
+  if not layout.bounds.has(touch.center) { return :nothing }
+  aim = undo_offset(touch, offset, layout.bounds)
+  if enclosed_hit(layout, touch, aim) is some(hit) { return :sure(hit) }
+
+  under_aim = layout.target_at(aim)
+  touched = touched_guests(layout, touch)
+  proof hosts_go_by_the_aim(touched, touch, offset, layout, under_aim, min_size)
+  if choose_near_miss(touched, layout, touch, aim, under_aim, min_size) is some(choice) {
+    return choice
+  }
+
+  all = candidates(layout, touch, aim, under_aim, min_size)
+  prove identical(
+    choice_ignoring_hosts(layout, touch, offset, min_size),
+    hit_or_ask(all, layout, aim, under_aim),
+  )
+  competing = after_hosts_stand_aside(all, touched, layout, under_aim)
+  prove if under_aim is some(index) and layout.targets[index].kind is not :inert {
+    any candidate in competing { candidate.is_under(aim) }
+  }
+
+  hit_or_ask(competing, layout, aim, under_aim)
 }
 
-// Decides a first try as if no hosts were named. It differs from `choose`, which also serves a
-// second try, in asking about a destructive winner that wasn't aimed at.
-pub fn plain_try(layout: Layout, touch: Touch, offset: Offset, min_size: Length) -> Choice {
-  claim offers_only_what_shows(result, layout)
-  claim picks_enclosing_target(result, touch, layout)
-  claim offers_only_what_is_reached(result, touch, offset, layout, min_size)
-  claim picks_lone_target(result, touch, offset, layout, min_size)
-  claim asks_only_in_doubt(result, layout)
-  claim offers_aimed_target(result, touch, offset, layout)
-  claim if result is :sure(hit) { is_deliberate(hit.target, touch, offset, layout) }
+// The best score wins, unless it's a close call, or the winner is destructive and wasn't aimed at.
+fn hit_or_ask(competing: [Candidate], layout: Layout, aim: Point, under_aim: Size?) -> Choice {
+  proved require every candidate in competing { candidate.target < layout.targets.size }
+  proved require every candidate in competing {
+    if candidate.is_under(aim) { under_aim == candidate.target }
+  }
 
-  spec scored = choose(layout, touch, offset, min_size)
-  claim if scored is :sure(hit) and not is_deliberate(hit.target, touch, offset, layout) {
-    result is :unsure(contenders) and contenders.size == 1 and contenders[0].target == hit.target
+  claim (result is :nothing) == competing.is_empty()
+  claim is_drawn_from(result, competing)
+  claim if result is :sure(hit) and layout.targets[hit.target].kind is :destructive {
+    under_aim == hit.target
+      and any candidate in competing { candidate.target == hit.target and candidate.is_pressed }
+  }
+
+  claim if result is :unsure(listed)
+      and layout.targets[listed[0].target].kind is :destructive
+      and (any candidate in competing { candidate.is_under(aim) }) {
+    any contender in listed { under_aim == contender.target }
+  }
+
+  spec scored = decide(competing, layout, aim)
+  claim if scored is :sure(hit)
+      and layout.targets[hit.target].kind is :destructive
+      and under_aim != hit.target {
+    identical(result, :unsure([best_of(competing)]))
   } else {
     identical(result, scored)
   }
 
-  choice = choose(layout, touch, offset, min_size)
-  :sure(winner) = choice else return choice
-  if layout.targets[winner.target].kind is not :destructive { return choice }
-  aim = undo_offset(touch, offset, layout.bounds)
-  if layout.target_at(aim) == winner.target or enclosing_target(layout, touch) is not none {
-    return choice
+  contenders = contenders_among(competing, layout, aim)
+  best = contenders.first() else return :nothing
+  if is_close_call(contenders, layout) { return :unsure(contenders) }
+  if layout.targets[best.target].kind is :destructive and under_aim != best.target {
+    return :unsure([best])  // Its other boxes may be too far away to magnify.
   }
 
-  // Only its best box is asked about, since its others may be too far away to magnify.
-  best = front_runners(candidates(layout, touch, aim, layout.target_at(aim), min_size)).first()
-    else never
-  :unsure([best])
-}
-
-// Returns none if hosts make no difference to this touch.
-fn choice_by_hosts(layout: Layout, touch: Touch, offset: Offset, min_size: Length) -> Choice? {
-  claim if result is some(choice) {
-    offers_only_what_shows(choice, layout)
-      and picks_enclosing_target(choice, touch, layout)
-      and offers_only_what_is_reached(choice, touch, offset, layout, min_size)
-      and picks_lone_target(choice, touch, offset, layout, min_size)
-      and asks_only_in_doubt(choice, layout)
-      and offers_aimed_target(choice, touch, offset, layout)
-  }
-
-  claim (result is not none) == hosts_matter(touch, offset, layout, min_size)
-  claim if result is some(choice) {
-    every index in 0..layout.targets.size {
-      (if gives_way(touch, offset, layout, index, min_size) {
-        is_for_guests(choice, touch, layout, index)
-      })
-        and if is_favored(touch, offset, layout, index, min_size) {
-          leaves_out_hosts(choice, layout, index)
-        }
-    }
-  }
-
-  claim if result is some(:sure(hit)) { layout.targets[hit.target].kind is :ordinary }
-  claim if result is some(choice)
-      and choose(layout, touch, offset, min_size) is :sure(hit)
-      and is_aimed_at(touch, offset, layout, hit.target)
-      and is_near_middle(aim_of(touch, offset, layout.bounds), layout, hit.target, min_size) {
-    choice is :sure(same) and same == hit
-  }
-
-  if not layout.names_hosts or not layout.bounds.has(touch.center) { return none }
-  touched = touched_guests(layout, touch)
-  if touched.is_empty() or enclosing_target(layout, touch) is not none { return none }
-  aim = undo_offset(touch, offset, layout.bounds)
-  under_aim = try layout.target_at(aim)
-  prove every index in 0..layout.targets.size {
-    not is_wholly_on(touch, layout, index) and if layout.exposes(index, aim) { index == under_aim }
-  }
-
-  guests = patches_on(under_aim, touched, layout)
-  is_near_miss = guests.any(patch => would_grow_to(aim, layout, patch, min_size))
-  prove every patch in guests { is_touched_guest(touch, layout, patch.owner, under_aim) }
-  prove is_near_miss == any guest in 0..layout.targets.size {
-    is_touched_guest(touch, layout, guest, under_aim)
-      and would_be_enlarged_to(aim, layout, guest, min_size)
-  }
-
-  if is_near_miss and not is_kept_by_host(aim, layout, under_aim, min_size) {
-    prove reaches(touch, offset, layout, under_aim, min_size)
-    prove every patch in guests {
-      patch.owner != under_aim and reaches(touch, offset, layout, patch.owner, min_size)
-    }
-
-    return choose_among_guests(under_aim, guests, layout, touch, aim, min_size)
-  }
-
-  // If the aim is on an ordinary guest that's touched, its hosts stand aside.
-  if not touched.has(under_aim) or layout.targets[under_aim].kind is not :ordinary { return none }
-  competing = all_but_hosts(candidates(layout, touch, aim, under_aim, min_size), layout, under_aim)
-  prove reaches(touch, offset, layout, under_aim, min_size)
-  prove any candidate in competing { candidate.point == aim and candidate.target == under_aim }
-
-  decide(competing, layout, aim)
+  :sure(hit_of(best))
 }

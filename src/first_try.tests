@@ -5,9 +5,7 @@ import random
 
 import ./choice { Hit }
 import ./enlarge { is_in_margin }
-import ./geometry { Point }
 import ./scenes { nested_targets, painted, points_of, small_screen, without_hosts }
-import ./scoring { Candidate }
 import ./target { Target }
 
 type Rule = as_if_unnamed | asks_first | gives_way | keeps_middle | hosts_stand_aside

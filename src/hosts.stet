@@ -1,11 +1,13 @@
-// Works out which targets sit on which. A target is a guest of the host that it names, and of that
-// one's hosts too.
+// Works out which targets sit on which, and has the two rules for hosts, which only a first try
+// follows. A target is a guest of the host that it names, and of that one's hosts too.
 
-import ./choice { Choice, Hit, best_of, best_stays_best, front_runners }
+part proofs/hosts
+
+import ./choice { Choice, best_of, best_stays_best, front_runners, hit_of }
 import ./enlarge { would_be_enlarged_to, would_grow_to }
 import ./geometry { Length, Point, Rect, bounding_box, is_in_any, is_inside, is_within }
 import ./layout { Layout, Patch, is_in_front }
-import ./promises { is_aimed_at, is_wholly_on }
+import ./promises { asks_only_in_doubt, is_aimed_at, is_wholly_on, offers_only_what_shows }
 import ./scoring {
   Candidate, box_under, candidate_for, candidates, is_behind_panel, is_corrected,
   is_touched_if_pressed, is_touching,
@@ -13,7 +15,61 @@ import ./scoring {
 import ./target { Target, is_over }
 import ./touch { Offset, Touch, aim_of, overlaps_any }
 
-pub fn all_but_hosts(all: [Candidate], layout: Layout, guest: Size) -> List<Candidate> {
+// The first rule: a host that's under the aim gives way if the aim would be in the margin of a
+// guest that's touched, and isn't at the host's middle. Returns none if no host gives way.
+pub fn choose_near_miss(
+  touched: Set<Size>,
+  layout: Layout,
+  touch: Touch,
+  aim: Point,
+  under_aim: Size?,
+  min_size: Length,
+) -> Choice? {
+  proved require are_touched_guests(touched, touch, layout), layout.shows(under_aim, aim)
+  claim (result is not none)
+    == (under_aim is some(index) and is_near_miss(touch, aim, layout, index, min_size))
+  claim if result is some(choice) and under_aim is some(index) {
+    is_for_guests(choice, touch, layout, index)
+  }
+
+  claim if result is some(choice) {
+    offers_only_what_shows(choice, layout) and asks_only_in_doubt(choice, layout)
+  }
+
+  claim if result is some(:sure(hit)) { is_corrected(hit.point, aim, layout, hit.target) }
+  claim if result is some(:unsure(contenders)) {
+    every contender in contenders {
+      is_corrected(contender.point, aim, layout, contender.target)
+        and is_touched_if_pressed(contender, touch, layout)
+    }
+  }
+
+  if touched.is_empty() { return none }
+  host = try under_aim
+  guests = patches_on(host, touched, layout)
+  proof patches_tell_a_near_miss(guests, touch, aim, layout, host, min_size)
+  if not guests.any(patch => would_grow_to(aim, layout, patch, min_size)) { return none }
+  if is_kept_by_host(aim, layout, host, min_size) { return none }
+  choose_among_guests(host, guests, layout, touch, aim, min_size)
+}
+
+// The second rule: if the aim is on an ordinary guest that's touched, its hosts stand aside.
+// Returns the candidates that still compete.
+pub fn after_hosts_stand_aside(
+  take all: List<Candidate>,
+  touched: Set<Size>,
+  layout: Layout,
+  under_aim: Size?,
+) -> List<Candidate> {
+  proved require if under_aim is some(index) { index < layout.targets.size }
+  proved require every candidate in all { candidate.target < layout.targets.size }
+
+  guest = under_aim else return all
+  if not touched.has(guest) or layout.targets[guest].kind is not :ordinary { return all }
+  all_but_hosts(all, layout, guest)
+}
+
+fn all_but_hosts(all: [Candidate], layout: Layout, guest: Size) -> List<Candidate> {
   proved require guest < layout.targets.size
   proved require every candidate in all { candidate.target < layout.targets.size }
   claim every rest in result {
@@ -41,11 +97,10 @@ pub fn all_but_hosts(all: [Candidate], layout: Layout, guest: Size) -> List<Cand
 
 // Returns the targets that have a host, and that the finger really touches.
 pub fn touched_guests(layout: Layout, touch: Touch) -> Set<Size> {
-  claim every index: Size {
-    result.has(index) == (has_host(layout.targets, index) and is_touching(touch, layout, index))
-  }
+  claim are_touched_guests(result, touch, layout)
 
   var touched = Set<Size>()
+  if not layout.names_hosts { return touched }
   for at, patch in layout.patches {
     invariant every index: Size {
       touched.has(index)
@@ -64,7 +119,7 @@ pub fn touched_guests(layout: Layout, touch: Touch) -> Set<Size> {
 
 // Returns the patches of the host's own guests among these. A guest competes with all its boxes, as
 // any target does.
-pub fn patches_on(host: Size, guests: Set<Size>, layout: Layout) -> List<Patch> {
+fn patches_on(host: Size, guests: Set<Size>, layout: Layout) -> List<Patch> {
   proved require host < layout.targets.size
   claim every patch in result {
     layout.patches.has(patch)
@@ -82,29 +137,19 @@ pub fn patches_on(host: Size, guests: Set<Size>, layout: Layout) -> List<Patch> 
 }
 
 // A host keeps its middle, or a short chip would be swallowed by the margin of its cross.
-pub fn is_kept_by_host(aim: Point, layout: Layout, host: Size, min_size: Length) -> Bool {
+fn is_kept_by_host(aim: Point, layout: Layout, host: Size, min_size: Length) -> Bool {
   proved require layout.exposes(host, aim)
   claim result == is_near_middle(aim, layout, host, min_size)
 
   parts = layout.exposed_parts(host)
   extent = bounding_box(parts)
-  prove is_in_any(aim, parts)
-  prove every part in parts {
-    part.is_empty()
-      or (is_in_any(Point { x: part.left, y: part.top }, parts)
-        and is_in_any(Point { x: part.right - 1, y: part.bottom - 1 }, parts))
-  }
-
-  prove every outer: Rect {
-    if holds_exposed_target(outer, layout, host) { is_within(extent, outer) }
-  }
-
+  proof extent_is_smallest(parts, aim, layout, host)
   (aim.x - (extent.left + extent.width() / 2)).abs() <= min_size / 4
     and (aim.y - (extent.top + extent.height() / 2)).abs() <= min_size / 4
 }
 
 // Decides among the guests of the host that's under the aim, as if that host were inert.
-pub fn choose_among_guests(
+fn choose_among_guests(
   host: Size,
   guests: [Patch],
   layout: Layout,
@@ -136,9 +181,7 @@ pub fn choose_among_guests(
   runners = front_runners(guest_candidates(host, guests, layout, touch, aim, min_size))
   best = runners.first() else never
   has_rival = runners.any(other => other.target != best.target)
-  if not has_rival and layout.targets[best.target].kind is :ordinary {
-    return :sure(Hit { target: best.target, point: best.point })
-  }
+  if not has_rival and layout.targets[best.target].kind is :ordinary { return :sure(hit_of(best)) }
 
   host_box = box_under(aim, candidates(layout, touch, aim, host, min_size)) else never
   :unsure(runners + [host_box])
@@ -217,8 +260,7 @@ pub spec fn hosts_matter(touch: Touch, offset: Offset, layout: Layout, min_size:
   }
 }
 
-// Whether the aim is on the host, away from its middle, and in the would-be margin of a guest that
-// the finger touches.
+// Whether the first rule applies to this host.
 pub spec fn gives_way(
   touch: Touch,
   offset: Offset,
@@ -226,9 +268,20 @@ pub spec fn gives_way(
   host: Int,
   min_size: Int,
 ) -> Bool {
-  aim = aim_of(touch, offset, layout.bounds)
   is_in_doubt(touch, layout)
-    and layout.exposes(host, aim)
+    and is_near_miss(touch, aim_of(touch, offset, layout.bounds), layout, host, min_size)
+}
+
+// Whether the aim is on the host, away from its middle, and in the would-be margin of a guest that
+// the finger touches.
+pub spec fn is_near_miss(
+  touch: Touch,
+  aim: Point,
+  layout: Layout,
+  host: Int,
+  min_size: Int,
+) -> Bool {
+  layout.exposes(host, aim)
     and not is_near_middle(aim, layout, host, min_size)
     and any guest in 0..layout.targets.size {
       is_touched_guest(touch, layout, guest, host)
@@ -281,6 +334,13 @@ pub spec fn leaves_out_hosts(choice: Choice, layout: Layout, guest: Int) -> Bool
 spec fn is_in_doubt(touch: Touch, layout: Layout) -> Bool {
   is_inside(touch.center, layout.bounds)
     and every index in 0..layout.targets.size { not is_wholly_on(touch, layout, index) }
+}
+
+// Whether these are just the targets that have a host, and that the finger touches.
+pub spec fn are_touched_guests(touched: Set<Size>, touch: Touch, layout: Layout) -> Bool {
+  every index: Size {
+    touched.has(index) == (has_host(layout.targets, index) and is_touching(touch, layout, index))
+  }
 }
 
 pub spec fn is_touched_guest(touch: Touch, layout: Layout, guest: Int, host: Int) -> Bool {
