@@ -7,8 +7,10 @@ pub module
 
 must not panic
 
-import ./src/choice { Choice, choose }
-import ./src/first_try { first_try, choice_ignoring_hosts }
+part src/proofs/resolve
+
+import ./src/choice { choose }
+import ./src/first_try { choice_ignoring_hosts, first_try }
 import ./src/geometry { is_in_any, is_inside, is_within }
 import ./src/habit { is_modest, is_toward_slip, learn }
 import ./src/hosts {
@@ -20,7 +22,7 @@ import ./src/promises {
   is_aimed_at, is_deliberate, is_reached_and_corrected, is_wholly_on, reaches, reaches_only,
   respects_aim,
 }
-import ./src/recent { asks_about, settle }
+import ./src/recent { settle }
 import ./src/scoring { is_touching }
 import ./src/second_try {
   has_a_sure_spot, is_image_touched_if_destructive, is_no_surprise,
@@ -66,167 +68,22 @@ pub fn Screen.resolve(
   offset: Offset = Offset {},
   recent: Int? = none,
 ) -> Outcome {
-  claim if not is_inside(touch.center, @layout.bounds) { result is :miss }
+  // These are rules 1 to 3 in NOTES.md, in order. src/proofs/resolve.stet has the other claims.
   claim if result is :hit(hit) { @layout.is_choosable_at(hit.target, hit.point) }
-  claim if result is :hit(hit) { is_deliberate(hit.target, touch, offset, @layout) }
   claim every index in 0..@layout.targets.size {
     if is_wholly_on(touch, @layout, index) { result is :hit(hit) and hit.target == index }
   }
 
-  claim if result is :hit(hit) {
-    is_reached_and_corrected(hit, touch, offset, @layout, @min_size)
-  }
+  claim if result is :hit(hit) { is_deliberate(hit.target, touch, offset, @layout) }
 
-  claim every index in 0..@layout.targets.size {
-    if reaches_only(touch, offset, @layout, index, @min_size) {
-      result is :hit(hit) and hit.target == index
-    }
-  }
-
-  claim if result is :magnify(magnifier) {
-    is_within(magnifier.region, @layout.bounds) and is_within(magnifier.view, @layout.bounds)
-  }
-
-  claim if result is :magnify(magnifier) {
-    every index in magnifier.contenders {
-      reaches(touch, offset, @layout, index, @min_size) and any point: Point {
-        is_inside(point, magnifier.region) and @layout.exposes(index, point)
-      }
-    }
-  }
-
-  // It only asks about a single target if that one is destructive.
-  claim if result is :magnify(magnifier) {
-    any index in magnifier.contenders {
-      index != magnifier.contenders[0] or @layout.targets[index].kind is :destructive
-    }
-  }
-
-  // If a destructive target leads, the person is also offered the one that they aimed at.
-  claim if result is :magnify(magnifier)
-      and @layout.targets[magnifier.contenders[0]].kind is :destructive {
-    every index in 0..@layout.targets.size {
-      if is_aimed_at(touch, offset, @layout, index) { magnifier.contenders.has(index) }
-    }
-  }
-
-  // A destructive winner that wasn't aimed at is asked about alone, if anything can be magnified.
-  // Any other winner stands, unless hosts matter.
-  claim if choose(@layout, touch, offset, @min_size) returns scored {
-    if scored is :sure(hit) and not hosts_matter(touch, offset, @layout, @min_size) {
-      if is_deliberate(hit.target, touch, offset, @layout) {
-        result is :hit(same) and same == hit
-      } else if @layout.bounds.width() >= 2 and @layout.bounds.height() >= 2 {
-        result is :magnify(magnifier)
-          and every index in magnifier.contenders { index == hit.target }
-      }
-    }
-  }
-
-  // A host that gives way is only the hit if it's recent, but it's always offered in a magnifier.
-  claim every host in 0..@layout.targets.size {
-    if gives_way(touch, offset, @layout, host, @min_size) {
-      match result {
-        :hit(hit) => (hit.target == host and recent == host)
-          or (is_touched_guest(touch, @layout, hit.target, host)
-            and @layout.targets[hit.target].kind is :ordinary)
-        :magnify(magnifier) => magnifier.contenders.has(host)
-          and every index in magnifier.contenders {
-            index == host or is_touched_guest(touch, @layout, index, host)
-          }
-        :miss => true
-      }
-    }
-  }
-
-  claim every guest in 0..@layout.targets.size {
-    if is_favored(touch, offset, @layout, guest, @min_size) {
-      match result {
-        :hit(hit) => not sits_on(@layout.targets, guest, hit.target)
-        :magnify(magnifier) => every index in magnifier.contenders {
-          not sits_on(@layout.targets, guest, index)
-        }
-        :miss => true
-      }
-    }
-  }
-
-  // These compare the answer with that of `choice_ignoring_hosts`, which takes no account of hosts.
-  spec plain = @plain_answer(touch, offset, recent)
-  claim hosts_matter(touch, offset, @layout, @min_size) or identical(result, plain)
-
-  // These are rules 7, 8 and 9 in NOTES.md.
-  claim if result is :hit(hit) and @layout.targets[hit.target].kind is :destructive {
-    plain is :hit(same) and same == hit
-  }
-
-  claim if choose(@layout, touch, offset, @min_size) returns before {
-    if before is :sure(hit)
-        and is_aimed_at(touch, offset, @layout, hit.target)
-        and is_near_middle(aim_of(touch, offset, @layout.bounds), @layout, hit.target, @min_size) {
-      result is :hit(same) and same == hit
-    }
-  }
-
-  claim if every index in 0..@layout.targets.size {
-    not (has_host(@layout.targets, index) and is_touching(touch, @layout, index))
-  } {
-    identical(result, plain)
-  }
-
-  // This is rule 10, where `usual` is the answer that knows nothing of a recent target.
-  spec usual = @outcome_of(first_try(@layout, touch, offset, @min_size), touch)
-  claim identical(result, usual)
-    or (result is :hit(hit)
-      and recent == hit.target
-      and lists(usual, hit.target)
-      and @layout.targets[hit.target].kind is not :destructive)
-
-  // An ordinary recent contender always wins.
-  claim every index in 0..@layout.targets.size {
-    if recent == index and lists(usual, index) and @layout.targets[index].kind is :ordinary {
-      result is :hit(hit) and hit.target == index
-    }
-  }
-
-  choice = first_try(@layout, touch, offset, @min_size)
-  if recent is some(index)
-      and settle(index, choice, @layout, touch, offset, @min_size) is some(hit) {
-    return :hit(hit)
-  }
-
-  @outcome_of(choice, touch)
-}
-
-// The answer of `choice_ignoring_hosts`, which a recent target may settle. Only the claims above
-// call this.
-fn Screen.plain_answer(self, touch: Touch, offset: Offset, recent: Int?) -> Outcome {
-  choice = choice_ignoring_hosts(@layout, touch, offset, @min_size)
-  if recent is some(index)
-      and settle(index, choice, @layout, touch, offset, @min_size) is some(hit) {
-    return :hit(hit)
-  }
-
-  @outcome_of(choice, touch)
-}
-
-spec fn lists(outcome: Outcome, index: Int) -> Bool {
-  outcome is :magnify(magnifier) and any contender in magnifier.contenders { contender == index }
-}
-
-fn Screen.outcome_of(self, choice: Choice, touch: Touch) -> Outcome {
-  proved require if choice is :unsure(contenders) {
-    every contender in contenders { is_inside(contender.point, @layout.bounds) }
-  }
-
-  claim every index in 0..@layout.targets.size {
-    lists(result, index) == asks_about(index, choice, @layout, touch, @min_size)
-  }
-
-  match choice {
+  match first_try(@layout, touch, offset, @min_size) {
     :sure(hit) => :hit(hit)
     :nothing => :miss
     :unsure(contenders) => {
+      if settle(recent, contenders, @layout, touch, offset, @min_size) is some(hit) {
+        return :hit(hit)
+      }
+
       // Only something like a palm has contenders that are too far apart to magnify.
       :magnify(magnify(contenders, @layout.bounds, touch.radius, @min_size) else return :miss)
     }
@@ -265,31 +122,6 @@ pub fn Screen.retry(self, magnifier: Magnifier, touch: Touch, offset: Offset = O
   }
 
   second_try(@layout, magnifier, touch, offset, @min_size)
-}
-
-// A magnifier never asks about a target that can't be chosen in it. For each contender there's a
-// spot where a precise touch wins, whatever the offset is by then.
-pub proof fn each_contender_can_win(screen: Screen, touch: Touch, offset: Offset) {
-  claim if screen.resolve(touch, offset) is :magnify(magnifier) {
-    every index in magnifier.contenders {
-      any spot: Point {
-        every later: Offset {
-          screen.retry(magnifier, Touch { center: spot, radius: 0 }, later) is some(hit)
-            and hit.target == index
-        }
-      }
-    }
-  }
-
-  if screen.resolve(touch, offset) is :magnify(magnifier) {
-    prove every index in magnifier.contenders {
-      any spot: Point {
-        is_wholly_on_image(Touch { center: spot, radius: 0 }, screen.layout, magnifier, index)
-      }
-    } by {
-      has_a_sure_spot(screen.layout, magnifier, index)
-    }
-  }
 }
 
 // Tells a habit which target a touch turned out to mean. After a magnifier, pass the first touch

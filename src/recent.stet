@@ -1,37 +1,41 @@
 // Lets the target that the last tap chose settle a first try that would open a magnifier.
 
-import ./choice { Choice, Hit }
-import ./geometry { Length, Point, is_inside }
+import ./choice { Hit, hit_of }
+import ./geometry { Length, Point }
 import ./layout { Layout }
-import ./magnifier { can_magnify, magnify }
-import ./promises { is_reached_and_corrected, offers_only_what_is_reached, offers_only_what_shows }
+import ./magnifier { can_magnify }
+import ./promises { is_reached_and_corrected }
 import ./scoring { Candidate, candidates, is_corrected }
 import ./touch { Offset, Touch, undo_offset }
 
-// Returns a hit on the recent target if it's ordinary, and `choice` would open a magnifier that
-// lists it.
+// Returns a hit on the recent target if it's ordinary, and these contenders would open a magnifier
+// that lists it.
 pub fn settle(
-  recent: Int,
-  choice: Choice,
+  recent: Int?,
+  contenders: [Candidate],
   layout: Layout,
   touch: Touch,
   offset: Offset,
   min_size: Length,
 ) -> Hit? {
-  proved require offers_only_what_shows(choice, layout)
-  proved require offers_only_what_is_reached(choice, touch, offset, layout, min_size)
+  proved require every contender in contenders {
+    layout.is_choosable_at(contender.target, contender.point)
+      and is_reached_and_corrected(hit_of(contender), touch, offset, layout, min_size)
+  }
+
   claim if result is some(hit) {
-    hit.target == recent
+    recent == hit.target
       and layout.is_choosable_at(hit.target, hit.point)
       and is_reached_and_corrected(hit, touch, offset, layout, min_size)
   }
 
   claim (result is not none)
-    == (asks_about(recent, choice, layout, touch, min_size)
-      and layout.targets[recent].kind is :ordinary)
+    == (can_magnify(contenders, layout.bounds) and any contender in contenders {
+      recent == contender.target and layout.targets[contender.target].kind is :ordinary
+    })
 
-  :unsure(contenders) = choice else return none
-  listed = try contenders.first_where(contender => contender.target == recent)
+  index = try recent
+  listed = try contenders.first_where(contender => contender.target == index)
   if layout.targets[listed.target].kind is :destructive { return none }
   if not can_magnify(contenders, layout.bounds) { return none }
   aim = undo_offset(touch, offset, layout.bounds)
@@ -56,18 +60,4 @@ fn best_box(
   if not listed.is_under(aim) { return listed }
   all = candidates(layout, touch, aim, listed.target, min_size)
   all.filter(box => box.target == listed.target).max_by(box => box.score) else never
-}
-
-// Whether the choice would open a magnifier that lists the target.
-pub spec fn asks_about(
-  index: Int,
-  choice: Choice,
-  layout: Layout,
-  touch: Touch,
-  min_size: Length,
-) -> Bool {
-  choice is :unsure(contenders)
-    and (every contender in contenders { is_inside(contender.point, layout.bounds) })
-    and magnify(contenders, layout.bounds, touch.radius, min_size) is not none
-    and any contender in contenders { contender.target == index }
 }
