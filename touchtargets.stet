@@ -17,7 +17,7 @@ import ./src/hosts {
   gives_way, has_host, hosts_matter, is_favored, is_near_middle, is_touched_guest, sits_on,
 }
 import ./src/layout { Layout }
-import ./src/magnifier { magnify }
+import ./src/magnifier { can_magnify, magnify }
 import ./src/promises {
   is_aimed_at, is_deliberate, is_reached_and_corrected, is_wholly_on, reaches, reaches_only,
   respects_aim,
@@ -95,22 +95,27 @@ pub fn Screen.resolve(
 // changed under the magnifier, call this on the new Screen, so long as each target has kept its
 // position in the list, since that's how the magnifier knows which ones it asked about.
 pub fn Screen.retry(self, magnifier: Magnifier, touch: Touch, offset: Offset = Offset {}) -> Hit? {
+  spec image = magnified(@layout, magnifier)
   claim if not is_inside(touch.center, magnifier.view) { result is none }
-  claim if result is some(hit) { @layout.is_choosable_at(hit.target, hit.point) }
   claim if result is some(hit) { is_inside(hit.point, magnifier.region) }
-  claim if result is some(hit) {
-    is_image_touched_if_destructive(hit, @layout, magnifier, touch)
-  }
 
-  claim if result is some(hit) { is_no_surprise(hit, @layout, magnifier, touch) }
+  // These are rules 1 and 2 in NOTES.md.
+  claim if result is some(hit) { @layout.is_choosable_at(hit.target, hit.point) }
   claim every index in 0..@layout.targets.size {
     if is_wholly_on_image(touch, @layout, magnifier, index) {
       result is some(hit) and hit.target == index
     }
   }
 
-  spec image = magnified(@layout, magnifier)
+  // These are the three parts of rule 4.
+  claim if result is some(hit) {
+    is_image_touched_if_destructive(hit, @layout, magnifier, touch)
+  }
+
   claim if result is some(hit) { respects_aim(hit.target, touch, offset, image) }
+  claim if result is some(hit) { is_no_surprise(hit, @layout, magnifier, touch) }
+
+  // As on a first try, a hit is in reach, and an ordinary target wins if nothing else is.
   claim if result is some(hit) {
     is_reached_and_corrected_in_view(hit, touch, offset, image, magnifier, @min_size)
   }

@@ -51,16 +51,7 @@ pub fn decide(all: [Candidate], layout: Layout, aim: Point) -> Choice {
   proved require every candidate in all { candidate.target < layout.targets.size }
   claim (result is :nothing) == all.is_empty()
   claim is_drawn_from(result, all)
-  claim if result is :sure(hit) {
-    hit.target == best_of(all).target and hit.point == best_of(all).point
-  }
-
-  claim if not all.is_empty() and layout.targets[best_of(all).target].kind is :ordinary {
-    (result is :sure(_)) == every candidate in all {
-      if candidate.score >= 7 * best_of(all).score / 10 { candidate.target == best_of(all).target }
-    }
-  }
-
+  claim wins_if_unrivaled(result, all, layout)
   claim if result is :sure(hit) {
     any candidate in all {
       candidate.target == hit.target
@@ -71,8 +62,8 @@ pub fn decide(all: [Candidate], layout: Layout, aim: Point) -> Choice {
 
   claim if result is :sure(hit)
       and layout.targets[hit.target].kind is :destructive
-      and all.any(candidate => candidate.point == aim) {
-    any candidate in all { candidate.point == aim and candidate.target == hit.target }
+      and all.any(candidate => candidate.is_under(aim)) {
+    any candidate in all { candidate.is_under(aim) and candidate.target == hit.target }
   }
 
   claim if result is :unsure(contenders) {
@@ -84,9 +75,9 @@ pub fn decide(all: [Candidate], layout: Layout, aim: Point) -> Choice {
 
   claim if result is :unsure(contenders)
       and layout.targets[contenders[0].target].kind is :destructive
-      and all.any(candidate => candidate.point == aim) {
+      and all.any(candidate => candidate.is_under(aim)) {
     any contender in contenders, candidate in all {
-      candidate.point == aim and candidate.target == contender.target
+      candidate.is_under(aim) and candidate.target == contender.target
     }
   }
 
@@ -209,5 +200,20 @@ pub spec fn is_drawn_from(choice: Choice, all: [Candidate]) -> Bool {
     :unsure(contenders) => every contender in contenders {
       any candidate in all { identical(candidate, contender) }
     }
+  }
+}
+
+// Only the best candidate can be the hit. If it's ordinary, it's the hit just when it has no rival.
+pub spec fn wins_if_unrivaled(choice: Choice, all: [Candidate], layout: Layout) -> Bool {
+  require every candidate in all { candidate.target < layout.targets.size }
+
+  if not all.is_empty() {
+    best = best_of(all)
+    (if choice is :sure(hit) { hit.target == best.target and hit.point == best.point })
+      and if layout.targets[best.target].kind is :ordinary {
+        (choice is :sure(_)) == every candidate in all {
+          if candidate.score >= 7 * best.score / 10 { candidate.target == best.target }
+        }
+      }
   }
 }

@@ -63,6 +63,28 @@ pub fn after_hosts_stand_aside(
 ) -> List<Candidate> {
   proved require if under_aim is some(index) { index < layout.targets.size }
   proved require every candidate in all { candidate.target < layout.targets.size }
+  claim if under_aim is some(index)
+      and touched.has(index)
+      and layout.targets[index].kind is :ordinary {
+    every rest in result { not sits_on(layout.targets, index, rest.target) }
+  } else {
+    identical(result, old all)
+  }
+
+  // Nothing is added, and the target under the aim keeps its boxes and any lead.
+  claim every rest in result {
+    any candidate in old all { identical(candidate, rest) }
+  }
+
+  claim every candidate in old all {
+    if under_aim == candidate.target {
+      any rest in result { identical(candidate, rest) }
+    }
+  }
+
+  claim if not (old all).is_empty() and under_aim == best_of(old all).target {
+    not result.is_empty() and identical(best_of(result), best_of(old all))
+  }
 
   guest = under_aim else return all
   if not touched.has(guest) or layout.targets[guest].kind is not :ordinary { return all }
@@ -200,7 +222,7 @@ fn guest_candidates(
   proved require every patch in guests { layout.patches.has(patch) }
   claim every candidate in result {
     is_among(candidate.target, candidate.point, guests, aim, layout)
-      and if candidate.is_pressed { is_touching(touch, layout, candidate.target) }
+      and is_touched_if_pressed(candidate, touch, layout)
   }
 
   claim every patch in guests {
@@ -274,13 +296,7 @@ pub spec fn gives_way(
 
 // Whether the aim is on the host, away from its middle, and in the would-be margin of a guest that
 // the finger touches.
-pub spec fn is_near_miss(
-  touch: Touch,
-  aim: Point,
-  layout: Layout,
-  host: Int,
-  min_size: Int,
-) -> Bool {
+spec fn is_near_miss(touch: Touch, aim: Point, layout: Layout, host: Int, min_size: Int) -> Bool {
   layout.exposes(host, aim)
     and not is_near_middle(aim, layout, host, min_size)
     and any guest in 0..layout.targets.size {
@@ -289,8 +305,8 @@ pub spec fn is_near_miss(
     }
 }
 
-// Whether the aim is on an ordinary guest that the finger touches, and that doesn't give way
-// itself.
+// Whether the second rule applies to this guest: the aim is on it, it's ordinary, the finger
+// touches it, and it doesn't give way itself.
 pub spec fn is_favored(
   touch: Touch,
   offset: Offset,
@@ -331,13 +347,13 @@ pub spec fn leaves_out_hosts(choice: Choice, layout: Layout, guest: Int) -> Bool
 }
 
 // Whether the touch is centered on the screen, and isn't wholly on one target.
-spec fn is_in_doubt(touch: Touch, layout: Layout) -> Bool {
+pub spec fn is_in_doubt(touch: Touch, layout: Layout) -> Bool {
   is_inside(touch.center, layout.bounds)
     and every index in 0..layout.targets.size { not is_wholly_on(touch, layout, index) }
 }
 
 // Whether these are just the targets that have a host, and that the finger touches.
-pub spec fn are_touched_guests(touched: Set<Size>, touch: Touch, layout: Layout) -> Bool {
+spec fn are_touched_guests(touched: Set<Size>, touch: Touch, layout: Layout) -> Bool {
   every index: Size {
     touched.has(index) == (has_host(layout.targets, index) and is_touching(touch, layout, index))
   }

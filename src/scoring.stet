@@ -70,7 +70,7 @@ pub fn candidates(
 
   claim every index in 0..layout.targets.size {
     if layout.exposes(index, aim) and layout.targets[index].kind is not :inert {
-      any candidate in result { candidate.point == aim }
+      any candidate in result { candidate.is_under(aim) }
     }
   }
 
@@ -86,7 +86,7 @@ pub fn candidates(
     invariant every i in 0..at {
       if is_in_any(aim, layout.patches[i].parts)
           and layout.targets[layout.patches[i].owner].kind is not :inert {
-        any candidate in found { candidate.point == aim }
+        any candidate in found { candidate.is_under(aim) }
       }
     }
 
@@ -116,7 +116,7 @@ pub inline fn candidate_for(
       and if candidate.is_pressed { is_touching(touch, layout, patch.owner) }
   }
 
-  claim if is_in_any(aim, patch.parts) { result is some(candidate) and candidate.point == aim }
+  claim if is_in_any(aim, patch.parts) { result is some(candidate) and candidate.is_under(aim) }
 
   point = try nearest_in(patch.parts, aim)
   is_touched = overlaps_any(touch, patch.parts)

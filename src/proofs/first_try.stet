@@ -21,6 +21,13 @@ pub fn choice_ignoring_hosts(
     identical(result, scored)
   }
 
+  // This lets the prover line its last step up with that of `first_try`.
+  claim if is_in_doubt(touch, layout) {
+    spec at = aim_of(touch, offset, layout.bounds)
+    spec all = candidates(layout, touch, at, layout.target_at(at), min_size)
+    identical(result, hit_or_ask(all, layout, at, layout.target_at(at)))
+  }
+
   if not layout.bounds.has(touch.center) { return :nothing }
   aim = undo_offset(touch, offset, layout.bounds)
   if enclosed_hit(layout, touch, aim) is some(hit) { return :sure(hit) }

@@ -60,7 +60,6 @@ proof fn extent_is_smallest(parts: [Rect], aim: Point, layout: Layout, host: Siz
     if holds_exposed_target(outer, layout, host) { is_within(bounding_box(parts), outer) }
   }
 
-  prove is_in_any(aim, parts)
   prove every part in parts {
     part.is_empty()
       or (is_in_any(Point { x: part.left, y: part.top }, parts)

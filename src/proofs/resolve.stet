@@ -222,7 +222,8 @@ pub proof fn recent_contender_wins(screen: Screen, touch: Touch, offset: Offset,
 proof fn answer_follows_choice(screen: Screen, touch: Touch, offset: Offset, recent: Int?) {
   spec choice = first_try(screen.layout, touch, offset, screen.min_size)
   claim match screen.resolve(touch, offset, recent) {
-    :miss => true
+    :miss => choice is :nothing
+      or (choice is :unsure(contenders) and not can_magnify(contenders, screen.layout.bounds))
     :hit(hit) => (choice is :sure(same) and same == hit)
       or (recent == hit.target
         and choice is :unsure(contenders)
