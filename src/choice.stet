@@ -5,11 +5,11 @@ part proofs/choice
 import ./geometry { Length, Point, Rect, is_in_any, is_inside, nearest_in, subtract }
 import ./layout { Layout }
 import ./promises {
-  asks_only_in_doubt, is_touched_if_destructive, is_wholly_on, offers_aimed_target,
+  asks_only_in_doubt, is_in_doubt, is_touched_if_destructive, is_wholly_on, offers_aimed_target,
   offers_only_what_is_reached, offers_only_what_shows, picks_enclosing_target, picks_lone_target,
   respects_aim,
 }
-import ./scoring { Candidate, box_under, candidates }
+import ./scoring { Candidate, box_under, candidates, is_corrected }
 import ./touch { Offset, Touch, aim_of, is_in_contact, overlaps_any, undo_offset }
 
 // A candidate can't be told apart from the best one if it has this share of its score.
@@ -32,7 +32,7 @@ pub fn choose(layout: Layout, touch: Touch, offset: Offset, min_size: Length) ->
   claim offers_aimed_target(result, touch, offset, layout)
   claim if result is :sure(hit) { is_touched_if_destructive(hit.target, touch, layout) }
   claim if result is :sure(hit) { respects_aim(hit.target, touch, offset, layout) }
-  claim if is_inside(touch.center, layout.bounds) and enclosing_target(layout, touch) is none {
+  claim if is_in_doubt(touch, layout) {
     spec at = aim_of(touch, offset, layout.bounds)
     identical(
       result,
@@ -99,32 +99,32 @@ pub fn hit_of(candidate: Candidate) -> Hit {
   Hit { target: candidate.target, point: candidate.point }
 }
 
-// Returns a hit on the target that the finger is wholly on, wherever the aim is.
+// Returns a hit on the target that has all of the contact, leaving aside any that's off the screen.
 pub fn enclosed_hit(layout: Layout, touch: Touch, aim: Point) -> Hit? {
-  target = try enclosing_target(layout, touch)
-  Hit { target, point: nearest_in(layout.exposed_parts(target), aim) else never }
-}
+  claim if result is some(hit) {
+    layout.exposes(hit.target, touch.center) and is_wholly_on(touch, layout, hit.target)
+  }
 
-// Returns the target that has all of the contact, leaving aside any that's off the screen.
-fn enclosing_target(layout: Layout, touch: Touch) -> Size? {
-  claim if result is some(index) {
-    layout.exposes(index, touch.center) and is_wholly_on(touch, layout, index)
+  claim if result is some(hit) {
+    layout.exposes(hit.target, hit.point) and is_corrected(hit.point, aim, layout, hit.target)
   }
 
   claim every index in 0..layout.targets.size {
-    if is_wholly_on(touch, layout, index) { result == some(index) }
+    if is_wholly_on(touch, layout, index) { result is some(hit) and hit.target == index }
   }
 
-  index = try layout.target_at(touch.center)
-  if layout.targets[index].kind is :inert { return none }
+  target = try layout.target_at(touch.center)
+  if layout.targets[target].kind is :inert { return none }
 
   // This settles most touches cheaply. It also keeps a palm on a crowded background from
   // `spills_over`, whose time grows as the square of the parts in contact.
-  if layout.patches.any(patch => patch.owner != index and overlaps_any(touch, patch.parts)) {
+  if layout.patches.any(patch => patch.owner != target and overlaps_any(touch, patch.parts)) {
     return none
   }
 
-  if spills_over(touch, layout.exposed_parts(index), layout.bounds) { none } else { index }
+  parts = layout.exposed_parts(target)
+  if spills_over(touch, parts, layout.bounds) { return none }
+  Hit { target, point: nearest_in(parts, aim) else never }
 }
 
 // Whether some of the contact is within the bounds, and yet in none of the parts.

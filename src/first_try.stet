@@ -10,12 +10,12 @@ import ./choice {
 import ./geometry { Length, Point }
 import ./hosts {
   after_hosts_stand_aside, choose_near_miss, gives_way, hosts_go_by_the_aim, hosts_matter,
-  is_favored, is_for_guests, is_in_doubt, is_near_middle, leaves_out_hosts, touched_guests,
+  is_favored, is_for_guests, is_near_middle, leaves_out_hosts, touched_guests,
 }
 import ./layout { Layout }
 import ./promises {
-  asks_only_in_doubt, is_aimed_at, is_deliberate, offers_aimed_target, offers_only_what_is_reached,
-  offers_only_what_shows, picks_enclosing_target, picks_lone_target,
+  asks_only_in_doubt, is_aimed_at, is_deliberate, is_in_doubt, offers_aimed_target,
+  offers_only_what_is_reached, offers_only_what_shows, picks_enclosing_target, picks_lone_target,
 }
 import ./scoring { Candidate, candidates }
 import ./touch { Offset, Touch, aim_of, undo_offset }

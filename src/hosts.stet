@@ -7,7 +7,7 @@ import ./choice { Choice, best_of, best_stays_best, front_runners, hit_of }
 import ./enlarge { would_be_enlarged_to, would_grow_to }
 import ./geometry { Length, Point, Rect, bounding_box, is_in_any, is_inside, is_within }
 import ./layout { Layout, Patch, is_in_front }
-import ./promises { asks_only_in_doubt, is_aimed_at, is_wholly_on, offers_only_what_shows }
+import ./promises { asks_only_in_doubt, is_aimed_at, is_in_doubt, offers_only_what_shows }
 import ./scoring {
   Candidate, box_under, candidate_for, candidates, is_behind_panel, is_corrected,
   is_touched_if_pressed, is_touching,
@@ -344,12 +344,6 @@ pub spec fn leaves_out_hosts(choice: Choice, layout: Layout, guest: Int) -> Bool
       not sits_on(layout.targets, guest, contender.target)
     }
   }
-}
-
-// Whether the touch is centered on the screen, and isn't wholly on one target.
-pub spec fn is_in_doubt(touch: Touch, layout: Layout) -> Bool {
-  is_inside(touch.center, layout.bounds)
-    and every index in 0..layout.targets.size { not is_wholly_on(touch, layout, index) }
 }
 
 // Whether these are just the targets that have a host, and that the finger touches.

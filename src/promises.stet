@@ -135,6 +135,12 @@ pub spec fn is_wholly_on(touch: Touch, layout: Layout, index: Int) -> Bool {
     }
 }
 
+// Whether the touch is centered on the screen, and isn't wholly on one target.
+pub spec fn is_in_doubt(touch: Touch, layout: Layout) -> Bool {
+  is_inside(touch.center, layout.bounds)
+    and every index in 0..layout.targets.size { not is_wholly_on(touch, layout, index) }
+}
+
 // Whether the target is in reach, and the point is as close to the aim as its box allows.
 pub spec fn is_reached_and_corrected(
   hit: Hit,

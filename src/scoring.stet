@@ -118,10 +118,10 @@ pub inline fn candidate_for(
 
   claim if is_in_any(aim, patch.parts) { result is some(candidate) and candidate.is_under(aim) }
 
-  point = try nearest_in(patch.parts, aim)
   is_touched = overlaps_any(touch, patch.parts)
   touch_at_aim = Touch { ..touch, center: aim }
   if not (is_touched or is_enlarged or overlaps_any(touch_at_aim, patch.parts)) { return none }
+  point = try nearest_in(patch.parts, aim)
   covered = coverage(patch.parts, bounding_box(patch.parts), touch_at_aim)
   if covered < solid_coverage and is_panel_over(under_aim, layout, patch.owner) { return none }
   Candidate {
