@@ -1,4 +1,4 @@
-import /tests/helpers { box, phone }
+import /tests/helpers { box, hit_on, phone }
 
 fn links() -> List<Target> {
   List.filled_by(3, i => Target { boxes: [Rect(0, 100 + 18 * i, 200, 18)] })
@@ -10,6 +10,17 @@ test "a touch is a hit, a miss or a magnifier" {
   expect screen.resolve(Touch(300, 127, 20)) == :miss
   expect screen.resolve(Touch(50, 118, 20)) is :magnify(magnifier)
     and magnifier.contenders == [1, 0]
+}
+
+test "README.md's first example gives what it says" {
+  screen = Screen(phone, links()[..2] + [box(300, 100, 16, 16, :destructive)])
+  :magnify(magnifier) = screen.resolve(Touch(50, 118, 20)) else panic("it's between the links")
+  expect screen.retry(magnifier, Touch(90, 120, 20)) == Hit { target: 0, point: Point(36, 113) }
+}
+
+test "a sliver can beat the button that the finger is centered on, as README.md warns" {
+  screen = Screen(phone, [box(0, 18, 400, 44), box(0, 0, 400, 60, :inert), box(150, 0, 100, 60)])
+  expect screen.resolve(Touch(200, 58, 20)) == hit_on(0, 200, 60)
 }
 
 test "every touch misses an empty screen" {

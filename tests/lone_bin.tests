@@ -1,5 +1,5 @@
-// A simulated person with a shaky finger taps a bin that has nothing near it. README.md gives these
-// figures, so change it along with them.
+// A simulated person with a shaky finger taps a bin that has nothing near it. README.md says how
+// often that asks, so change it along with this test.
 import random
 import touchtargets { Offset, Rect, Screen, Target }
 import /src/choice { choose }

@@ -1,5 +1,5 @@
 // A simulated person with a shaky finger works a list of mail, with hosts named and without. Each
-// row has a star and a bin. README.md gives these figures, so change it along with them.
+// row has a star and a bin. README.md gives some of these figures, so change it along with them.
 import random
 import touchtargets { Rect, Screen, Target }
 import ./helpers { phone }

@@ -1,5 +1,6 @@
 // The rules would all hold for a package that only took perfect touches. These tests show that it
 // also helps, by having a simulated person with a shaky, offset finger work a crowded screen.
+// README.md gives some of these figures, so change it along with them.
 import random
 import touchtargets { Habit, Offset, Rect, Screen, Target, Touch }
 import ./helpers { phone }
