@@ -14,7 +14,7 @@ cd hello
 stet add DIR ui/touchtargets
 ```
 
-Put this in src/main.stet, and run `stet run src/main.stet`.
+Put this in src/main.stet, and run `stet run`.
 
 ```stet
 import ui/touchtargets { Rect, Screen, Target, Touch }
@@ -142,14 +142,18 @@ These figures come from simulated people with shaky fingers. The scores haven't 
 - The time to make a Screen grows as the square of what's showing, and faster if long targets all cross each other. It's about 2 ms for 1,000 icons and 0.2 seconds for 10,000, where a touch takes under a millisecond. Each second try goes through every target, even those off the screen, and hosts that are nested thousands deep slow down a palm (test/crowded.stet).
 
 ## What's proved, and what's only tested
-`stet prove` proves these for every screen, touch, offset, recent target and `min_size`. The exact claims are in touchtargets.stet and src/proofs/resolve.stet.
+`stet prove` proves these for every screen, touch, offset, recent target and `min_size`. The exact claims, and some finer ones, are in touchtargets.stet and src/proofs/resolve.stet.
 
 - On either try, a hit is on an exposed part of a target that's in reach and isn't inert. A finger that's wholly on such a target gets it.
-- A first try gives a destructive target only if the finger is wholly on it, or touches it with the aim on it. A second try gives one only if the finger touches its image, and is centered on that image if it wasn't a contender.
+- A first try gives a destructive target only if the finger is wholly on it, or touches it with the aim on it. A second try gives one only if the finger touches its image, and is centered on that image if it wasn't a contender. It doesn't give one while the aim is on another target that isn't inert, unless the finger is wholly on the destructive one.
 - A magnifier fits on the screen and shows each contender. On the same screen, a second try of radius 0 can win each of them.
-- Compared with ignoring hosts, a first try never gives an extra destructive target, and is no different if the finger touches no guest. A host keeps a hit that's aimed on it at its middle.
+- Compared with ignoring hosts, a first try never gives an extra destructive target, and is no different if the finger touches no guest. With nothing recent, a host keeps a hit that's aimed on it at its middle.
 - A recent target changes an answer only from a magnifier that lists it to a hit on it. It always does so if it's ordinary, and never if it's destructive.
 - Apart from rounding, taps in the middle of an exposed part never teach a habit an offset.
 - No call panics within the limits above.
 
-The rest is only tested, by `stet test --scripts`. That includes the scores, and so which of several targets in reach wins and when a magnifier opens. It also includes the zoom, that a whole finger can win each contender, that a habit does learn, and speed. That ignoring hosts is the same as leaving their names out is only tested too, as is that they change nothing but a first try.
+These are only tested, by `stet test --scripts`:
+
+- The scores are tested, and so is which of several targets in reach wins, and whether that takes a magnifier.
+- Tests show that leaving the hosts' names out is the same as ignoring them, and that hosts change nothing but a first try.
+- Tests also cover the zoom, that a whole finger can win each contender, that a habit does learn, and speed.
