@@ -72,7 +72,7 @@ test "a second try chooses the link that it's centered on, or a Delete that wasn
   expect screen.retry(magnifier, Touch(200, 427, 20)) == Hit { target: 1, point: Point(200, 409) }
 }
 
-test "a second try that's centered on a Delete that wasn't asked about gets it despite an offset" {
+test "a second try centered on a Delete that wasn't asked about gets it despite an offset" {
   (screen, magnifier) = links_over_delete()
   expect screen.retry(magnifier, Touch(200, 532, 20), Offset { y: 6 })?.target == 2
 }
